@@ -1,0 +1,51 @@
+// cablecut MAP
+import cli
+import io
+import ./map_file
+import ./network { Network }
+import ./report
+
+// Designs fixed mixing rules with which every receiver survives the link failures that MAP lists.
+data Options { map: cli.FileOrDash }
+
+Options is cli.Cli { map as "MAP" }
+
+table Outcome | exit_code: u8 {
+  bad_input   | 2
+  lost_output | 4
+}
+
+// Why the command stopped early. The message may have several lines.
+data Stop { outcome: Outcome, message: Text }
+
+fn read_map(file: cli.FileOrDash) -> Network {
+  input = io.reader_or_stdin(file.path()).read_all() catch e {
+    fail Stop { outcome: :bad_input, message: "{e}" }
+  }
+
+  map_file.parse(input) catch mistake {
+    place = if mistake.line is some(line) { "{file.text()}:{line}" } else { "{file.text()}" }
+    fail Stop { outcome: :bad_input, message: "{place}: {mistake.message}" }
+  }
+}
+
+fn print(text: Str) {
+  io.with_stdout(add => add(text)) catch e {
+    fail Stop { outcome: :lost_output, message: "the output is incomplete: {e}" }
+  }
+}
+
+fn run(options: Options) {
+  network = read_map(options.map)
+  print(report.summary(network))
+}
+
+fn main() -> u8 {
+  options = cli.read<Options>("cablecut") catch e { return cli.report(e) }
+  run(options) catch stop {
+    io.print_error("cablecut: {stop.message}")
+    return stop.outcome.exit_code
+  }
+
+  0
+}

@@ -1,0 +1,146 @@
+// Reads a map, which has one statement on each line, in any order. A # starts a comment.
+//
+//   source SITE
+//   rate AMOUNT
+//   receiver SITE...
+//   link NAME SITE -> SITE AMOUNT
+//   fail LINK...
+import ./network { Amount, Case, Link, LinkId, Network, SiteId }
+
+// `line` is none if the mistake is that a statement is missing.
+pub data Mistake { line: Int?, message: Text }
+
+// A name whose meaning can't be looked up until all the links have been read.
+data Mention { line: Int, name: Text }
+
+type Draft {
+  sites: Map<Text, SiteId> = Map(),
+  link_ids: Map<Text, LinkId> = Map(),
+  links: List<Link> = [],
+  source: Mention? = none,
+  rate: Amount? = none,
+  receivers: List<Mention> = [],
+  failures: List<List<Mention>> = [],
+}
+
+pub fn parse(input: [u8]) -> Network {
+  var draft = Draft {}, line = 0
+  for bytes in (input.strip_prefix("\u{feff}") else input).split('\n') {
+    line += 1
+    text = bytes.cut('#').0.utf8() else fail Mistake { line, message: "this line isn't UTF-8" }
+    draft.add_statement(line, text.words().list())
+  }
+
+  draft.finish()
+}
+
+fn Draft.add_statement(edit self, line: Int, words: [Str]) {
+  match words {
+    [] => {}
+    ["source", site] => {
+      if @source is not none { fail Mistake { line, message: "there's already a source" } }
+      @source = mention(line, site)
+    }
+    ["rate", number] => {
+      if @rate is not none { fail Mistake { line, message: "there's already a rate" } }
+      @rate = amount(line, number)
+    }
+    ["receiver", _, ..] => for site in words[1..] { @receivers.push(mention(line, site)) }
+    ["fail", _, ..] => @failures.push(words[1..].map(link => mention(line, link)))
+    ["link", name, from, "->", to, capacity] => @add_link(line, Link {
+      name: mention(line, name).name,
+      from: @add_site(mention(line, from)),
+      to: @add_site(mention(line, to)),
+      capacity: amount(line, capacity),
+    })
+    [keyword, ..] => fail Mistake { line, message: "expected {form_of(keyword)}" }
+  }
+}
+
+table form_of(keyword: Str) -> Str {
+  "source"   => "source SITE"
+  "rate"     => "rate AMOUNT"
+  "receiver" => "receiver SITE..."
+  "link"     => "link NAME SITE -> SITE AMOUNT"
+  "fail"     => "fail LINK..."
+  else       => "source, rate, receiver, link or fail"
+}
+
+fn Draft.add_site(edit self, site: Mention) -> SiteId {
+  next = @sites.size
+  @sites.get_or_insert(site.name, next)
+}
+
+fn Draft.add_link(edit self, line: Int, take link: Link) {
+  if @link_ids.has(link.name) {
+    fail Mistake { line, message: "there's already a link named {link.name}" }
+  }
+
+  if link.from == link.to {
+    fail Mistake { line, message: "{link.name} ends where it starts" }
+  }
+
+  @link_ids[link.name] = @links.size
+  @links.push(link)
+}
+
+fn Draft.finish(self) -> Network {
+  source = @find_site(@source else fail missing("source"))
+  rate = @rate else fail missing("rate")
+  if @receivers.is_empty() { fail missing("receiver") }
+
+  var receivers = List<SiteId>()
+  for receiver in @receivers {
+    site = @find_site(receiver)
+    if site == source {
+      fail receiver.mistake("is the source, so it can't be a receiver")
+    }
+
+    if receivers.has(site) { fail receiver.mistake("is already a receiver") }
+    receivers.push(site)
+  }
+
+  var cases: List<Case> = [Case { failed: [] }]
+  for failure in @failures { cases.push(@find_case(failure)) }
+  Network { sites: @sites.keys(), links: @links, source, rate, receivers, cases }
+}
+
+fn Draft.find_site(self, site: Mention) -> SiteId {
+  @sites.get(site.name) else fail site.mistake("isn't at either end of any link")
+}
+
+fn Draft.find_case(self, failure: [Mention]) -> Case {
+  var failed = List<LinkId>()
+  for link in failure {
+    id = @link_ids.get(link.name) else fail link.mistake("isn't the name of a link")
+    if failed.has(id) { fail link.mistake("is listed twice") }
+    failed.push(id)
+  }
+
+  Case { failed }
+}
+
+fn Mention.mistake(self, problem: Str) -> Mistake {
+  Mistake { line: @line, message: "{@name} {problem}" }
+}
+
+fn missing(keyword: Str) -> Mistake { Mistake { line: none, message: "the map has no {keyword}" } }
+
+fn mention(line: Int, name: Str) -> Mention {
+  if not name.char_list().all(is_name_char) {
+    fail Mistake { line, message: "a name can have only letters, digits, - and _" }
+  }
+
+  Mention { line, name }
+}
+
+// Other ASCII punctuation is kept for the printed tables, so that they can be read in only one way.
+fn is_name_char(c: Char) -> Bool {
+  if Int(c) < 128 { return c is 'a'..='z' | 'A'..='Z' | '0'..='9' | '-' | '_' }
+  not c.is_unsafe_to_print()
+}
+
+fn amount(line: Int, word: Str) -> Amount {
+  if word.parse_digits(10) is some(number) and Amount.of(number) is some(checked) { return checked }
+  fail Mistake { line, message: "an amount has to be a whole number from 1 to 4294967295" }
+}

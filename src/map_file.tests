@@ -1,0 +1,62 @@
+const start = "source a\nrate 1\nreceiver b\nlink ab a -> b 1\n"
+
+fn mistake_in(input: [u8]) -> Text {
+  _ = parse(input) catch e {
+    return if e.line is some(line) { "{line}: {e.message}" } else { e.message }
+  }
+
+  "none"
+}
+
+test "statements can come in any order, with comments, tabs, CR LF and a byte-order mark" {
+  text = "\u{feff}fail two one\r\n\n# A note\nreceiver Tórshavn\tb\nrate 4294967295 # Mbit/s\n"
+    + "link one a -> b 7\nlink two b -> Tórshavn 1\nsource a"
+  expect parse(text) == Network {
+    sites: ["a", "b", "Tórshavn"],
+    links: [
+      Link { name: "one", from: 0, to: 1, capacity: 7 },
+      Link { name: "two", from: 1, to: 2, capacity: 1 },
+    ],
+    source: 0,
+    rate: 4_294_967_295,
+    receivers: [2, 1],
+    cases: [Case { failed: [] }, Case { failed: [1, 0] }],
+  }
+}
+
+fn mistake_after_start(line: Str) -> Text { mistake_in("{start}{line}") }
+
+test mistake_after_start {
+  "link again a -> b 1"    => "none"
+  "source b"               => "5: there's already a source"
+  "rate 2"                 => "5: there's already a rate"
+  "receiver a"             => "5: a is the source, so it can't be a receiver"
+  "receiver b"             => "5: b is already a receiver"
+  "receiver c"             => "5: c isn't at either end of any link"
+  "link ab b -> a 1"       => "5: there's already a link named ab"
+  "link aa a -> a 1"       => "5: aa ends where it starts"
+  "link a.1 a -> b 1"      => "5: a name can have only letters, digits, - and _"
+  "link x a -> \u{202e} 1" => "5: a name can have only letters, digits, - and _"
+  "link ba b a 1"          => "5: expected link NAME SITE -> SITE AMOUNT"
+  "fail"                   => "5: expected fail LINK..."
+  "fail ba"                => "5: ba isn't the name of a link"
+  "fail ab ab"             => "5: ab is listed twice"
+  "cut ab"                 => "5: expected source, rate, receiver, link or fail"
+}
+
+test "an amount is a whole number in range" {
+  word = each("0", "-1", "1.5", "4294967296", "99999999999999999999", "ten")
+  expect mistake_after_start("link x a -> b {word}")
+    == "5: an amount has to be a whole number from 1 to 4294967295"
+}
+
+test "a map needs a source, a rate and a receiver" {
+  expect mistake_in("") == "the map has no source"
+  expect mistake_in(start.replace("rate 1", "")) == "the map has no rate"
+  expect mistake_in(start.replace("receiver b", "")) == "the map has no receiver"
+}
+
+test "only a comment can have bytes that aren't UTF-8" {
+  expect mistake_in(concat([start, [0xff]])) == "5: this line isn't UTF-8"
+  expect mistake_in(concat([start, ['#', 0xff]])) == "none"
+}
