@@ -1,6 +1,7 @@
 // cablecut MAP
 import cli
 import io
+import ./capacity
 import ./map_file
 import ./network { Network }
 import ./report
@@ -10,9 +11,10 @@ data Options { map: cli.FileOrDash }
 
 Options is cli.Cli { map as "MAP" }
 
-table Outcome | exit_code: u8 {
-  bad_input   | 2
-  lost_output | 4
+table Outcome   | exit_code: u8 {
+  over_capacity | 1
+  bad_input     | 2
+  lost_output   | 4
 }
 
 // Why the command stopped early. The message may have several lines.
@@ -37,6 +39,11 @@ fn print(text: Str) {
 
 fn run(options: Options) {
   network = read_map(options.map)
+  bottlenecks = capacity.bottlenecks(network)
+  if not bottlenecks.is_empty() {
+    fail Stop { outcome: :over_capacity, message: report.bottlenecks(network, bottlenecks) }
+  }
+
   print(report.summary(network))
 }
 

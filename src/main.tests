@@ -1,19 +1,20 @@
 // These tests run the real main on a simulated machine.
 import server/scenarios { CommandResult, run_command, start_command, write_file }
-
-const butterfly: Str = embed "../maps/butterfly.map"
-const islands: Str = embed "../maps/islands.map"
+import ./samples { butterfly_text, islands_text }
 
 fn with_tool(scene: fn()) {
-  files = [("butterfly.map", butterfly), ("islands.map", islands)]
-  scenarios.run(main, autostart: false, files: files.map(x => (x.0, x.1.bytes)), scene)
+  scenarios.run(main, autostart: false, () => {
+    write_file("butterfly.map", butterfly_text)
+    write_file("islands.map", islands_text)
+    scene()
+  })
 }
 
 test "a map comes from a file or from standard input" with scenarios {
   with_tool(() => {
     from_file = run_command("islands.map")
     expect from_file.stdout.starts_with("Rate 20 from mainland to 2 receivers, with 5 listed")
-    expect run_command("-", input: islands) == from_file
+    expect run_command("-", input: islands_text) == from_file
   })
 }
 
@@ -27,6 +28,25 @@ test "a map that's missing or has a mistake exits with 2" with scenarios {
       == CommandResult { exit_code: 2, stderr: "cablecut: bad.map:2: there's already a rate\n" }
     expect run_command("-")
       == CommandResult { exit_code: 2, stderr: "cablecut: -: the map has no source\n" }
+  })
+}
+
+test "a demand beyond capacity exits with 1, and names the bottleneck links" with scenarios {
+  with_tool(() => {
+    expect run_command("-", input: "{islands_text}fail north south\nfail sound reef-s deep")
+      == CommandResult {
+        exit_code: 1,
+        stderr: """
+          cablecut: refused: the links can't carry rate 20
+            skye, fail north south: at most 10, through middle (10)
+            skye, fail sound reef-s deep: no path leads to it
+            lewis, fail north south: at most 10, through middle (10)
+
+          """,
+      }
+
+    expect run_command("-", input: butterfly_text.replace("rate 2", "rate 3")).stderr
+      .contains("west, no failure: at most 2, through hub-north (1), hub-south (1)\n")
   })
 }
 

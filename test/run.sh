@@ -31,6 +31,10 @@ END
 expect_exit 0 twin.map
 expect_text out 'with 2 listed failures'
 
+echo 'fail upper lower' >> twin.map
+expect_exit 1 twin.map
+expect_text err 'b, fail upper lower: no path leads to it'
+
 expect_exit 2 missing
 expect_text err 'no such file or folder'
 

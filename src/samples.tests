@@ -1,0 +1,81 @@
+// Maps for the tests, and a plain model of what a map can carry.
+import random
+import ./map_file
+import ./network { Case, LinkId, Network, SiteId }
+
+pub const butterfly_text: Str = embed "../maps/butterfly.map"
+pub const islands_text: Str = embed "../maps/islands.map"
+
+// Returns the text of a map of up to 7 sites. Without loops, every link leads to a later site.
+pub fn random_map(seed: u32, has_loops: Bool) -> Text {
+  var rng = random.new(seed), text = "source s0\n"
+  sites = rng.between(2, 7)
+  scale = rng.choice([1, 1, 10]) else 1
+  text.add("rate {rng.between(1, 3) * scale}\n")
+
+  // The first link leaves the source, and the first few reach each site, so that every site exists.
+  links = rng.between(sites, 5 * sites)
+  for link in 0..links {
+    to = if link < sites - 1 { link + 1 } else { 1 + rng.below(sites - 1) }
+    from = if has_loops and link > 0 {
+      (to + 1 + rng.below(sites - 1)) % sites
+    } else {
+      rng.below(to)
+    }
+
+    text.add("link l{link} s{from} -> s{to} {rng.between(1, 3) * scale}\n")
+  }
+
+  for site in 1..sites {
+    if site == sites - 1 or rng.chance(0.3) { text.add("receiver s{site}\n") }
+  }
+
+  names = List.filled_by(links, link => "l{link}")
+  for _ in 0..rng.below(8) {
+    text.add("fail {rng.sample(names, rng.between(1, 2)).join(" ")}\n")
+  }
+
+  text
+}
+
+pub fn random_network(seed: u32, has_loops: Bool) -> Network {
+  map_file.parse(random_map(seed, has_loops))
+}
+
+// The most that can reach a receiver. It tries every way to split the sites in two.
+pub fn plain_capacity(network: Network, receiver: SiteId, case: Case) -> Int {
+  var least = Int.max_value()
+  for near in 0..1 << network.sites.size {
+    if not has_bit(near, network.source) or has_bit(near, receiver) { continue }
+    var total = 0
+    for id, link in network.links {
+      if has_bit(near, link.from) and not has_bit(near, link.to) and not case.failed.has(id) {
+        total += link.capacity
+      }
+    }
+
+    least = min(least, total)
+  }
+
+  least
+}
+
+fn has_bit(set: Int, bit: Int) -> Bool { (set >> bit) & 1 == 1 }
+
+pub fn has_capacity(network: Network) -> Bool {
+  network.receivers.all(receiver => {
+    network.cases.all(case => plain_capacity(network, receiver, case) >= network.rate)
+  })
+}
+
+// Whether any path leads from the source to the site without using the closed links.
+pub fn is_reachable(network: Network, site: SiteId, closed: [LinkId]) -> Bool {
+  var reached = Set.of([network.source])
+  for _ in network.sites {
+    for id, link in network.links {
+      if reached.has(link.from) and not closed.has(id) { reached.add(link.to) }
+    }
+  }
+
+  reached.has(site)
+}
