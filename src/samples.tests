@@ -1,10 +1,48 @@
 // Maps for the tests, and a plain model of what a map can carry.
 import random
+import ./design { Decoder, Design, Rule, Table, Term }
 import ./map_file
 import ./network { Case, LinkId, Network, SiteId }
 
 pub const butterfly_text: Str = embed "../maps/butterfly.map"
 pub const islands_text: Str = embed "../maps/islands.map"
+
+// The stream's two parts go by two of three links to b, and a mixture of them goes by the third.
+pub fn triple() -> Network {
+  map_file.parse("""
+    source a
+    rate 2
+    receiver b
+    link one   a -> b 1
+    link two   a -> b 1
+    link out   a -> r 1
+    link back  r -> b 1
+    fail one
+    fail two
+    """)
+}
+
+// A design for `triple`, worked by hand. 0x8e is the inverse of 2.
+pub fn triple_design() -> Design {
+  rules: List<Rule> = [
+    Rule { link: 0, terms: terms([(1, 0)]) },
+    Rule { link: 1, terms: terms([(1, 1)]) },
+    Rule { link: 2, terms: terms([(1, 0), (2, 1)]) },
+    Rule { link: 3, terms: terms([(1, 4)]) },
+  ]
+
+  tables: List<Table> = [
+    Table { rows: [terms([(1, 2)]), terms([(1, 3)])] },
+    Table { rows: [terms([(2, 3), (1, 5)]), terms([(1, 3)])] },
+    Table { rows: [terms([(1, 2)]), terms([(0x8e, 2), (0x8e, 5)])] },
+  ]
+
+  Design { parts: 2, rules, decoders: [Decoder { tables, table_for_case: [0, 1, 2] }] }
+}
+
+pub fn terms(pairs: [(u8, Size)]) -> List<Term> {
+  pairs.map(((factor, signal)) => Term { factor, signal })
+}
 
 // Returns the text of a map of up to 7 sites. Without loops, every link leads to a later site.
 pub fn random_map(seed: u32, has_loops: Bool) -> Text {

@@ -1,0 +1,29 @@
+// A design: what each relay sends, and how each receiver gets the stream back.
+//
+// The stream is split into equal parts, and each link into lanes that are the size of one part. In
+// a round, the source takes a byte of each part, and each lane carries one byte.
+import ./network { LinkId }
+
+// A byte of a round. The stream's parts are numbered first, and then the lanes.
+pub type Signal = Size
+
+pub data Term { factor: u8, signal: Signal }
+
+// A lane of the link carries the sum of these terms. If the link has failed, it delivers zeros.
+pub data Rule { link: LinkId, terms: List<Term> }
+
+// Each row adds up to one part of the stream.
+pub data Table { rows: List<List<Term>> }
+
+pub data Decoder { tables: List<Table>, table_for_case: List<Size> }
+
+pub data Design {
+  parts: Size,
+  rules: List<Rule>,        // One for each lane. No case has rules of its own.
+  decoders: List<Decoder>,  // One for each receiver.
+}
+
+pub fn Decoder.table(self, case: Size) -> read Table { @tables[@table_for_case[case]] }
+
+// How many lanes the design puts on a link.
+pub fn Design.lanes_on(self, link: LinkId) -> Int { @rules.count(rule => rule.link == link) }
