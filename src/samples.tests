@@ -6,6 +6,7 @@ import ./network { Case, LinkId, Network, SiteId }
 
 pub const butterfly_text: Str = embed "../maps/butterfly.map"
 pub const islands_text: Str = embed "../maps/islands.map"
+pub const ring_text: Str = embed "../maps/one-way-ring.map"
 
 // The stream's two parts go by two of three links to b, and a mixture of them goes by the third.
 pub fn triple() -> Network {
