@@ -1,0 +1,79 @@
+// Takes a network to an accepted design, or to the reason why there's none.
+import ./capacity { Bottleneck }
+import ./check
+import ./design { Decoder, Design, Rule, Signal, Table, Term }
+import ./multipliers { Crowded, Solution }
+import ./network { Network }
+import ./routing
+import ./wiring { LaneId, Loop }
+
+// Only the first shows that no design exists. The others say where the search for one gave up.
+pub type Refusal = over_capacity(List<Bottleneck>) | looped(Loop) | crowded(Crowded)
+
+pub fn plan(network: Network) -> Design {
+  claim if succeeds { check.is_sound(network, result) }
+
+  bottlenecks = capacity.bottlenecks(network)
+  if not bottlenecks.is_empty() { fail Refusal.over_capacity(bottlenecks) }
+
+  routed = routing.route_all(network) catch e { fail Refusal.looped(e) }
+  solution = multipliers.choose(network, routed) catch e { fail Refusal.crowded(e) }
+  design = compact(network.parts(), routed.wiring.order(), solution)
+  if not check.is_sound(network, design) { panic("the design that was found fails its check") }
+  design
+}
+
+// Keeps the lanes that some receiver depends on, and numbers them in the given order.
+fn compact(parts: Size, order: [LaneId], solution: Solution) -> Design {
+  is_needed = needed_signals(parts, order, solution)
+  var numbers = Map.of_pairs(List.filled_by(parts, part => (Signal(part), Signal(part))))
+  var rules = List<Rule>()
+  for lane in order {
+    if not is_needed[parts + lane] { continue }
+    rule = solution.rules[lane]
+    numbers[parts + lane] = parts + rules.size
+    rules.push(Rule { link: rule.link, terms: renumber(rule.terms, numbers) })
+  }
+
+  decoders = solution.tables.map(tables => {
+    decoder_of(tables.map(table => Table { rows: table.rows.map(row => renumber(row, numbers)) }))
+  })
+
+  Design { parts, rules, decoders }
+}
+
+// A lane isn't needed if every multiplier that it was given further on is zero.
+fn needed_signals(parts: Size, order: [LaneId], solution: Solution) -> List<Bool> {
+  var is_needed = List.filled(parts + solution.rules.size, false)
+  for tables in solution.tables {
+    for table in tables {
+      for row in table.rows {
+        for term in row { is_needed[term.signal] = true }
+      }
+    }
+  }
+
+  for lane in reverse order {
+    if not is_needed[parts + lane] { continue }
+    for term in solution.rules[lane].terms { is_needed[term.signal] = true }
+  }
+
+  is_needed
+}
+
+fn renumber(terms: [Term], numbers: Map<Signal, Signal>) -> List<Term> {
+  terms
+    .map(term => Term { ..term, signal: numbers.get(term.signal) else panic("it's needed") })
+    .sorted_by(term => term.signal)
+}
+
+// Cases whose tables are the same share one.
+fn decoder_of(tables: [Table]) -> Decoder {
+  var numbers = Map<Table, Size>(), table_for_case = List<Size>()
+  for table in tables {
+    next = numbers.size
+    table_for_case.push(numbers.get_or_insert(table, next))
+  }
+
+  Decoder { tables: numbers.keys(), table_for_case }
+}

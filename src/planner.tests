@@ -1,0 +1,60 @@
+import ./map_file
+import ./samples { terms }
+
+// Most random maps are short somewhere, so this drops the receivers and cases that are.
+fn within_capacity(network: Network) -> Network {
+  receivers = network.receivers.filter(receiver => {
+    samples.plain_capacity(network, receiver, network.cases[0]) >= network.rate
+  })
+
+  cases = network.cases.filter(case => {
+    receivers.all(receiver => samples.plain_capacity(network, receiver, case) >= network.rate)
+  })
+
+  Network { ..network, receivers, cases }
+}
+
+test "a map without loops is accepted exactly when it has the capacity" (seed: u32) {
+  network = samples.random_network(seed, false)
+  if not samples.has_capacity(network) { expect plan(network) fails :over_capacity(_) }
+  expect plan(within_capacity(network)) succeeds
+}
+
+// The source has `count` relays, and every two of them feed a receiver of their own.
+fn all_pairs(count: Size) -> Network {
+  var text = "source s\nrate 2\n"
+  for a in 0..count {
+    text.add("link s{a} s -> m{a} 1\n")
+    for b in 0..a {
+      text.add("link a{a}-{b} m{a} -> r{a}-{b} 1\nlink b{a}-{b} m{b} -> r{a}-{b} 1\n")
+      text.add("receiver r{a}-{b}\n")
+    }
+  }
+
+  map_file.parse(text)
+}
+
+test "six relays that are independent in pairs need multipliers above 1" {
+  design = plan(all_pairs(6))
+  expect design.rules.any(rule => rule.terms.any(term => term.factor > 1))
+}
+
+test "cases that are decoded alike share a table" {
+  network = map_file.parse("{samples.butterfly_text}link spare hub -> far 1\nfail spare")
+  expect plan(network).decoders.map(decoder => decoder.table_for_case) == [[0, 0], [0, 0]]
+}
+
+test "a lane that no receiver depends on is dropped" {
+  rules: List<Rule> = [
+    Rule { link: 0, terms: terms([(1, 3)]) },
+    Rule { link: 1, terms: terms([(1, 0)]) },
+    Rule { link: 2, terms: terms([(7, 0)]) },
+  ]
+
+  solution = Solution { rules, tables: [[Table { rows: [terms([(9, 1)])] }]] }
+  expect compact(1, [1, 2, 0], solution) == Design {
+    parts: 1,
+    rules: [Rule { link: 2, terms: terms([(7, 0)]) }, Rule { link: 0, terms: terms([(1, 1)]) }],
+    decoders: [Decoder { tables: [Table { rows: [terms([(9, 2)])] }], table_for_case: [0] }],
+  }
+}
