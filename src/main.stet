@@ -1,9 +1,9 @@
 // cablecut MAP
 import cli
 import io
-import ./capacity
 import ./map_file
 import ./network { Network }
+import ./planner
 import ./report
 
 // Designs fixed mixing rules with which every receiver survives the link failures that MAP lists.
@@ -14,6 +14,7 @@ Options is cli.Cli { map as "MAP" }
 table Outcome   | exit_code: u8 {
   over_capacity | 1
   bad_input     | 2
+  not_found     | 3
   lost_output   | 4
 }
 
@@ -39,12 +40,16 @@ fn print(text: Str) {
 
 fn run(options: Options) {
   network = read_map(options.map)
-  bottlenecks = capacity.bottlenecks(network)
-  if not bottlenecks.is_empty() {
-    fail Stop { outcome: :over_capacity, message: report.bottlenecks(network, bottlenecks) }
+  design = planner.plan(network) catch refusal {
+    outcome: Outcome = match refusal {
+      :over_capacity(_) => :over_capacity
+      :looped(_) | :crowded(_) => :not_found
+    }
+
+    fail Stop { outcome, message: report.refusal(network, refusal) }
   }
 
-  print(report.summary(network))
+  print(report.tables(network, design))
 }
 
 fn main() -> u8 {

@@ -1,6 +1,6 @@
 // These tests run the real main on a simulated machine.
 import server/scenarios { CommandResult, run_command, start_command, write_file }
-import ./samples { butterfly_text, islands_text }
+import ./samples { butterfly_text, islands_text, ring_text }
 
 fn with_tool(scene: fn()) {
   scenarios.run(main, autostart: false, () => {
@@ -47,6 +47,20 @@ test "a demand beyond capacity exits with 1, and names the bottleneck links" wit
 
     expect run_command("-", input: butterfly_text.replace("rate 2", "rate 3")).stderr
       .contains("west, no failure: at most 2, through hub-north (1), hub-south (1)\n")
+  })
+}
+
+test "a loop that can't be avoided exits with 3, and names its links" with scenarios {
+  with_tool(() => {
+    expect run_command("-", input: ring_text) == CommandResult {
+      exit_code: 3,
+      stderr: """
+        cablecut: no design found: the capacity is there, but a mixture would feed into itself
+          around the loop ab -> bc -> cd -> da
+          More capacity on those links, or fewer failures, may remove the loop.
+
+        """,
+    }
   })
 }
 

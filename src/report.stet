@@ -1,26 +1,138 @@
 // The text that the command prints.
+import unicode
 import ./capacity { Bottleneck }
+import ./design { Decoder, Design, Term }
 import ./network { Network }
+import ./planner { Refusal }
 
-pub fn summary(network: Network) -> Text {
-  receivers = network.receivers.size.with_noun("receiver", "receivers")
-  failures = (network.cases.size - 1).with_noun("listed failure", "listed failures")
-  "Rate {network.rate} from {network.sites[network.source]} to {receivers}, with {failures}.\n"
-}
-
-pub fn bottlenecks(network: Network, found: [Bottleneck]) -> Text {
-  var lines: List<Text> = ["refused: the links can't carry rate {network.rate}"]
-  for bottleneck in found {
-    links = bottleneck.links.map(id => "{network.links[id].name} ({network.links[id].capacity})")
-    reason = if links.is_empty() {
-      "no path leads to it"
-    } else {
-      "at most {bottleneck.capacity}, through {links.join(", ")}"
-    }
-
-    receiver = network.sites[bottleneck.receiver]
-    lines.push("  {receiver}, {network.case_name(bottleneck.case)}: {reason}")
+pub fn tables(network: Network, design: Design) -> Text {
+  names = signal_names(network, design)
+  var sections: List<Text> = [summary(network, design), relay_table(network, design, names)]
+  for index, decoder in design.decoders {
+    sections.push(decoding_table(network.sites[network.receivers[index]], decoder, names))
   }
 
-  lines.join("\n")
+  sections.join("\n")
+}
+
+fn summary(network: Network, design: Design) -> Text {
+  receivers = network.receivers.size.with_noun("receiver", "receivers")
+  failures = (network.cases.size - 1).with_noun("listed failure", "listed failures")
+  parts = if design.parts == 1 { "one part, x1" } else { "parts x1 to x{design.parts}" }
+  """
+    Rate {network.rate} from {network.sites[network.source]} to {receivers}, with {failures}.
+    The stream goes in {parts}. LINK.N is a lane of a link, and carries {network.lane_size()}.
+    Multipliers are hex bytes in GF(256) modulo 0x11d, + is XOR, and a failed link gives 0.
+
+    """
+}
+
+// The stream's parts are x1, x2 and so on, and a link's lanes are NAME.1, NAME.2 and so on.
+fn signal_names(network: Network, design: Design) -> List<Text> {
+  var names = List.filled_by(design.parts, part => "x{part + 1}")
+  var counts = List.filled(network.links.size, 0)
+  for rule in design.rules {
+    counts[rule.link] += 1
+    names.push("{network.links[rule.link].name}.{counts[rule.link]}")
+  }
+
+  names
+}
+
+// The source comes first, and the other relays in the order in which the stream reaches them.
+fn relay_table(network: Network, design: Design, names: [Text]) -> Text {
+  var lanes_by_site = Map<Int, List<Int>>()
+  for lane, rule in design.rules {
+    lanes_by_site.get_or_insert(network.links[rule.link].from, []).push(lane)
+  }
+
+  var rows: List<List<Text>> = [["relay", "load", "lane", "sends"]]
+  for site, lanes in lanes_by_site {
+    var previous_link: Int? = none
+    for lane in lanes.sorted_by(lane => design.rules[lane].link) {
+      rule = design.rules[lane]
+      relay = if previous_link is none { network.sites[site] } else { "" }
+      load = if previous_link == rule.link { "" } else { load_of(network, design, rule.link) }
+      rows.push([relay, load, names[design.parts + lane], "= {sum_of(rule.terms, names)}"])
+      previous_link = rule.link
+    }
+  }
+
+  "Relay rules, the same in every case\n{indented(rows, [:left, :right])}"
+}
+
+fn load_of(network: Network, design: Design, link: Size) -> Text {
+  "{design.lanes_on(link) * network.lane_size()}/{network.links[link].capacity}"
+}
+
+fn decoding_table(receiver: Str, decoder: Decoder, names: [Text]) -> Text {
+  var cases = List.filled(decoder.tables.size, List<Int>())
+  for case, table in decoder.table_for_case { cases[table].push(case) }
+
+  var text = "Decoding at {receiver}\n"
+  for number, table in decoder.tables {
+    text.add("  {if cases[number].size == 1 { "case" } else { "cases" }} {ranges(cases[number])}\n")
+    for part, row in table.rows { text.add("    {names[part]} = {sum_of(row, names)}\n") }
+  }
+
+  text
+}
+
+fn sum_of(terms: [Term], names: [Text]) -> Text {
+  words = terms.map(term => {
+    name = names[term.signal]
+    if term.factor == 1 { name } else { "{term.factor.hex(2)}*{name}" }
+  })
+
+  words.join(" + ")
+}
+
+// Writes rising numbers as in "0-2, 5".
+fn ranges(numbers: [Int]) -> Text {
+  var runs = List<(Int, Int)>()
+  for number in numbers {
+    if edit runs.last() is some(run) and run.1 == number - 1 {
+      run.1 = number
+    } else {
+      runs.push((number, number))
+    }
+  }
+
+  runs.map(((first, last)) => if first == last { "{first}" } else { "{first}-{last}" }).join(", ")
+}
+
+fn indented(rows: [List<Text>], alignments: [unicode.Align]) -> Text {
+  unicode.format_table(rows, alignments).lines().map(line => "  {line}\n").join("")
+}
+
+pub fn refusal(network: Network, reason: Refusal) -> Text {
+  match reason {
+    :over_capacity(found) => {
+      lines = found.map(bottleneck => "\n  {bottleneck_line(network, bottleneck)}")
+      "refused: the links can't carry rate {network.rate}{lines.join("")}"
+    }
+    :looped(found) => {
+      links = found.links.map(link => network.links[link].name).join(" -> ")
+      "no design found: the capacity is there, but a mixture would feed into itself\n"
+        + "  around the loop {links}\n"
+        + "  More capacity on those links, or fewer failures, may remove the loop."
+    }
+    :crowded(found) => {
+      "no design found: the capacity is there, but no byte multipliers were found\n"
+        + "  for {network.links[found.link].name}, where {found.frontiers} pairs of a receiver "
+        + "and a case share a lane\n"
+        + "  Fewer receivers or failures, or another link beside it, may help."
+    }
+  }
+}
+
+fn bottleneck_line(network: Network, bottleneck: Bottleneck) -> Text {
+  links = bottleneck.links.map(id => "{network.links[id].name} ({network.links[id].capacity})")
+  reason = if links.is_empty() {
+    "no path leads to it"
+  } else {
+    "at most {bottleneck.capacity}, through {links.join(", ")}"
+  }
+
+  "{network.sites[bottleneck.receiver]}, {network.case_name(bottleneck.case)}: {reason}"
 }

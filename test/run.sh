@@ -29,7 +29,8 @@ fail lower
 END
 
 expect_exit 0 twin.map
-expect_text out 'with 2 listed failures'
+expect_text out 'lower.1  = x1'
+expect_text out 'x1 = lower.1'
 
 echo 'fail upper lower' >> twin.map
 expect_exit 1 twin.map

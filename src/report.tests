@@ -1,0 +1,42 @@
+import ./multipliers { Crowded }
+import ./samples { triple, triple_design }
+
+test ranges {
+  [0]                => "0"
+  [0, 1, 2, 5, 7, 8] => "0-2, 5, 7-8"
+}
+
+test "the tables of a design that was worked by hand" {
+  expect tables(triple(), triple_design()) == """
+    Rate 2 from a to 1 receiver, with 2 listed failures.
+    The stream goes in parts x1 to x2. LINK.N is a lane of a link, and carries 1.
+    Multipliers are hex bytes in GF(256) modulo 0x11d, + is XOR, and a failed link gives 0.
+
+    Relay rules, the same in every case
+      relay  load  lane    sends
+      a       1/1  one.1   = x1
+              1/1  two.1   = x2
+              1/1  out.1   = x1 + 02*x2
+      r       1/1  back.1  = out.1
+
+    Decoding at b
+      case 0
+        x1 = one.1
+        x2 = two.1
+      case 1
+        x1 = 02*two.1 + back.1
+        x2 = two.1
+      case 2
+        x1 = one.1
+        x2 = 8e*one.1 + 8e*back.1
+
+    """
+}
+
+test "running out of multipliers isn't blamed on capacity" {
+  expect refusal(triple(), :crowded(Crowded { link: 2, frontiers: 300 })) == """
+    no design found: the capacity is there, but no byte multipliers were found
+      for out, where 300 pairs of a receiver and a case share a lane
+      Fewer receivers or failures, or another link beside it, may help.
+    """
+}
