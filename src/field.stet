@@ -16,9 +16,9 @@ pub fn multiply(a: u8, b: u8) -> u8 {
 
 // A factor's products with each low half of a byte, and with each high half. Each list fits in one
 // vector register, where a single shuffle looks up a whole vector of bytes.
-data HalfProducts { low: [u8; 16], high: [u8; 16] }
+pub data HalfProducts { low: [u8; 16], high: [u8; 16] }
 
-const half_products: [HalfProducts; 256] = all_half_products()
+pub const half_products: [HalfProducts; 256] = all_half_products()
 const inverses: [u8; 256] = all_inverses()
 
 fn all_half_products() -> [HalfProducts; 256] {

@@ -1,15 +1,22 @@
-// cablecut MAP
+// cablecut MAP [--sample FILE]
 import cli
 import io
+import random
+import ./drill
 import ./map_file
 import ./network { Network }
 import ./planner
 import ./report
 
 // Designs fixed mixing rules with which every receiver survives the link failures that MAP lists.
-data Options { map: cli.FileOrDash }
+data Options {
+  map: cli.FileOrDash,
+  sample: cli.File?,  // the data to push through each failure, in place of random bytes
+}
 
-Options is cli.Cli { map as "MAP" }
+Options is cli.Cli { map as "MAP", sample as "--sample FILE" }
+
+const default_sample_size = 64 * 1024
 
 table Outcome   | exit_code: u8 {
   over_capacity | 1
@@ -32,6 +39,17 @@ fn read_map(file: cli.FileOrDash) -> Network {
   }
 }
 
+fn read_sample(file: cli.File?) -> List<u8> {
+  if file is some(named) {
+    return io.reader(named.path()).read_all() catch e {
+      fail Stop { outcome: :bad_input, message: "{e}" }
+    }
+  }
+
+  var rng = random.new(0)
+  rng.bytes(default_sample_size)
+}
+
 fn print(text: Str) {
   io.with_stdout(add => add(text)) catch e {
     fail Stop { outcome: :lost_output, message: "the output is incomplete: {e}" }
@@ -40,6 +58,7 @@ fn print(text: Str) {
 
 fn run(options: Options) {
   network = read_map(options.map)
+  sample = read_sample(options.sample)
   design = planner.plan(network) catch refusal {
     outcome: Outcome = match refusal {
       :over_capacity(_) => :over_capacity
@@ -49,7 +68,12 @@ fn run(options: Options) {
     fail Stop { outcome, message: report.refusal(network, refusal) }
   }
 
-  print(report.tables(network, design))
+  outcomes = drill.run(network, design, sample)
+  if outcomes.any(outcome => not outcome.wrong_receivers.is_empty()) {
+    panic("a design that passed its check didn't restore the sample")
+  }
+
+  print("{report.tables(network, design)}\n{report.drill_table(network, sample.size, outcomes)}")
 }
 
 fn main() -> u8 {

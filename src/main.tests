@@ -18,6 +18,27 @@ test "a map comes from a file or from standard input" with scenarios {
   })
 }
 
+test "a sample is pushed through each case" with scenarios {
+  with_tool(() => {
+    write_file("feed", "live from the harbour")
+    expect run_command("islands.map --sample feed").stdout.ends_with("""
+      Sample of 21 bytes, pushed through each case
+        case  dark lanes  receivers exact  failure
+           0           0              2/2  no failure
+           1           1              2/2  fail north
+           2           1              2/2  fail middle
+           3           1              2/2  fail south
+           4           1              2/2  fail deep
+           5           2              2/2  fail sound minch
+
+      """)
+
+    expect run_command("butterfly.map").stdout.contains("Sample of 65,536 bytes")
+    expect run_command("butterfly.map --sample x")
+      == CommandResult { exit_code: 2, stderr: "cablecut: \"x\": no such file or folder\n" }
+  })
+}
+
 test "a map that's missing or has a mistake exits with 2" with scenarios {
   with_tool(() => {
     expect run_command("x")

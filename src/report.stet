@@ -2,6 +2,7 @@
 import unicode
 import ./capacity { Bottleneck }
 import ./design { Decoder, Design, Term }
+import ./drill
 import ./network { Network }
 import ./planner { Refusal }
 
@@ -99,6 +100,18 @@ fn ranges(numbers: [Int]) -> Text {
   }
 
   runs.map(((first, last)) => if first == last { "{first}" } else { "{first}-{last}" }).join(", ")
+}
+
+// This table also says which case has which number.
+pub fn drill_table(network: Network, sample_size: Size, outcomes: [drill.Outcome]) -> Text {
+  var rows: List<List<Text>> = [["case", "dark lanes", "receivers exact", "failure"]]
+  for index, outcome in outcomes {
+    exact = "{network.receivers.size - outcome.wrong_receivers.size}/{network.receivers.size}"
+    rows.push(["{index}", "{outcome.dark_lanes}", exact, network.case_name(network.cases[index])])
+  }
+
+  size = sample_size.with_noun("byte", "bytes")
+  "Sample of {size}, pushed through each case\n{indented(rows, [:right, :right, :right])}"
 }
 
 fn indented(rows: [List<Text>], alignments: [unicode.Align]) -> Text {

@@ -1,0 +1,113 @@
+// Pushes sample data through a design in each case, and compares what each receiver decodes.
+//
+// The rules treat every round alike, so this sends a block of rounds at a time: each part of the
+// stream takes the sample's next block, and each lane carries a block.
+import parallel
+import ./design { Design, Term }
+import ./field
+import ./network { Case, Network }
+
+const block_size = 1024
+
+type Block = [u8; block_size]
+
+// How one case went. A lane is dark if its link has failed. `wrong_receivers` holds positions in
+// the network's list of receivers.
+pub data Outcome { dark_lanes: Size, wrong_receivers: List<Size> }
+
+pub fn run(network: Network, design: Design, sample: [u8]) -> List<Outcome> {
+  parallel.filled_by(network.cases.size, index => {
+    run_case(design, index, network.cases[index], sample)
+  })
+}
+
+fn run_case(design: Design, index: Size, case: Case, sample: [u8]) -> Outcome {
+  parts = design.parts
+  is_dark = design.rules.map(rule => case.failed.has(rule.link))
+  var blocks = List.filled(parts + design.rules.size, [u8(0); block_size])
+  var wrong_receivers = Set<Size>()
+  for chunk in sample.chunks(parts * block_size) {
+    load(chunk, edit blocks[..parts])
+    for lane, rule in design.rules {
+      // A dark lane's block is never written, so it stays zero.
+      if not is_dark[lane] {
+        mix(rule.terms, blocks[..parts + lane], edit blocks[parts + lane])
+      }
+    }
+
+    for receiver, decoder in design.decoders {
+      for part, row in decoder.table(index).rows {
+        if not adds_up_to(row, blocks, blocks[part]) { wrong_receivers.add(receiver) }
+      }
+    }
+  }
+
+  Outcome {
+    dark_lanes: is_dark.count(dark => dark),
+    wrong_receivers: wrong_receivers.keys().sorted(),
+  }
+}
+
+// The end of the sample is padded with zeros.
+fn load(chunk: [u8], edit blocks: [Block]) {
+  for part in 0..blocks.size {
+    bytes = chunk[min(part * block_size, chunk.size)..].first_items(block_size)
+    blocks[part][..bytes.size].copy_from(bytes)
+    blocks[part][bytes.size..].fill(0)
+  }
+}
+
+// A strip is as much of a block as stays in vector registers while all the terms are added to it.
+const row_size = 32
+const strip_rows = 8
+const strip_size = strip_rows * row_size
+
+type Strip = [[u8; row_size]; strip_rows]
+
+simd fn mix(terms: [Term], blocks: [Block], edit out: Block) {
+  for start in 0..block_size by strip_size {
+    sum = mix_strip(terms, blocks, start)
+    for row in 0..strip_rows {
+      for k in 0..row_size { out[start + row * row_size + k] = sum[row][k] }
+    }
+  }
+}
+
+// Whether `mix` would give the expected block.
+simd fn adds_up_to(terms: [Term], blocks: [Block], expected: Block) -> Bool {
+  var differences = [u8(0); row_size]
+  for start in 0..block_size by strip_size {
+    sum = mix_strip(terms, blocks, start)
+    for row in 0..strip_rows {
+      for k in 0..row_size {
+        differences[k] |= sum[row][k] ^ expected[start + row * row_size + k]
+      }
+    }
+  }
+
+  differences == [0; row_size]
+}
+
+inline fn mix_strip(terms: [Term], blocks: [Block], start: Size) -> Strip {
+  require start + strip_size <= block_size
+
+  var sum = [[u8(0); row_size]; strip_rows]
+  for term in terms {
+    bytes = blocks[term.signal][start..start + strip_size]
+    if term.factor == 1 {
+      for row in 0..strip_rows {
+        for k in 0..row_size { sum[row][k] ^= bytes[row * row_size + k] }
+      }
+    } else {
+      field.HalfProducts { low, high } = field.half_products[term.factor]
+      for row in 0..strip_rows {
+        for k in 0..row_size {
+          byte = bytes[row * row_size + k]
+          sum[row][k] ^= low[byte & 15] ^ high[byte >> 4]
+        }
+      }
+    }
+  }
+
+  sum
+}
