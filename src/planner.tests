@@ -1,23 +1,10 @@
 import ./map_file
 import ./samples { terms }
 
-// Most random maps are short somewhere, so this drops the receivers and cases that are.
-fn within_capacity(network: Network) -> Network {
-  receivers = network.receivers.filter(receiver => {
-    samples.plain_capacity(network, receiver, network.cases[0]) >= network.rate
-  })
-
-  cases = network.cases.filter(case => {
-    receivers.all(receiver => samples.plain_capacity(network, receiver, case) >= network.rate)
-  })
-
-  Network { ..network, receivers, cases }
-}
-
 test "a map without loops is accepted exactly when it has the capacity" (seed: u32) {
   network = samples.random_network(seed, false)
   if not samples.has_capacity(network) { expect plan(network) fails :over_capacity(_) }
-  expect plan(within_capacity(network)) succeeds
+  expect plan(samples.within_capacity(network)) succeeds
 }
 
 // The source has `count` relays, and every two of them feed a receiver of their own.

@@ -1,3 +1,6 @@
+import random
+import ./installer
+import ./map_file
 import ./multipliers { Crowded }
 import ./samples { triple, triple_design }
 
@@ -31,6 +34,22 @@ test "the tables of a design that was worked by hand" {
         x2 = 8e*one.1 + 8e*back.1
 
     """
+}
+
+fn expect_printed_tables_work(network: Network, seed: u32) {
+  var rng = random.new(seed)
+  design = planner.plan(network)
+  installer.expect_tables_work(network, tables(network, design), rng.bytes(design.parts))
+}
+
+test "the printed tables restore the stream on the sample maps" (seed: u32) {
+  for text in [samples.butterfly_text, samples.islands_text] {
+    expect_printed_tables_work(map_file.parse(text), seed)
+  }
+}
+
+test "the printed tables restore the stream on generated maps" (seed: u32) {
+  expect_printed_tables_work(samples.within_capacity(samples.random_network(seed, false)), seed)
 }
 
 test "running out of multipliers isn't blamed on capacity" {

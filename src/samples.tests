@@ -107,6 +107,19 @@ pub fn has_capacity(network: Network) -> Bool {
   })
 }
 
+// Most random maps are short somewhere, so this drops the receivers and cases that are.
+pub fn within_capacity(network: Network) -> Network {
+  receivers = network.receivers.filter(receiver => {
+    plain_capacity(network, receiver, network.cases[0]) >= network.rate
+  })
+
+  cases = network.cases.filter(case => {
+    receivers.all(receiver => plain_capacity(network, receiver, case) >= network.rate)
+  })
+
+  Network { ..network, receivers, cases }
+}
+
 // Whether any path leads from the source to the site without using the closed links.
 pub fn is_reachable(network: Network, site: SiteId, closed: [LinkId]) -> Bool {
   var reached = Set.of([network.source])
