@@ -1,5 +1,6 @@
 # The feed enters a one-way ring at two places, and either may fail. Every link of the ring would
-# have to pass on what the one before it carries, so this is refused.
+# have to pass on what the one before it carries, so this is refused. With a capacity of 2 on the
+# link ab, the second time around has a lane of its own.
 source hub
 rate 1
 receiver a b c d

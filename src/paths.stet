@@ -21,6 +21,7 @@ pub type Finder {
   turn_edges: Map<(LinkId, LinkId), Size>,
   capacities: List<u32>,
   costs: List<u32>,
+  penalties: Map<Size, u32> = Map(),  // by edge, on top of its cost
 }
 
 pub fn Finder.new(network: Network) -> Finder {
@@ -56,10 +57,11 @@ pub fn Finder.new(network: Network) -> Finder {
 
 // Returns the cheapest such paths that avoid the failed links, or none if there aren't enough.
 pub fn Finder.find(self, receiver: SiteId, case: Case) -> List<Path>? {
-  var capacities = copy @capacities
+  var capacities = copy @capacities, costs = copy @costs
+  for edge, penalty in @penalties { costs[edge] += penalty }
   for link in case.failed { capacities[link] = 0 }
   (start, end) = (2 * @link_count + @source, 2 * @link_count + receiver)
-  var flow = @flows.min_cost_flow(start, end, capacities, @costs, @parts)
+  var flow = @flows.min_cost_flow(start, end, capacities, costs, @parts)
   if flow.total < @parts { return none }
 
   var paths = List<Path>()
@@ -86,6 +88,11 @@ pub fn Finder.prefer(edit self, path: Path) {
   for step in 1..path.size {
     @costs[@turn_edge(path[step - 1], path[step])] = used_turn_cost
   }
+}
+
+// Makes later searches go as many as `detour` links out of their way to avoid this turn.
+pub fn Finder.avoid(edit self, from: LinkId, to: LinkId, detour: u32) {
+  @penalties[@turn_edge(from, to)] = detour * new_turn_cost
 }
 
 fn Finder.turn_edge(self, from: LinkId, to: LinkId) -> Size {

@@ -4,8 +4,8 @@ import ./check
 import ./design { Decoder, Design, Rule, Signal, Table, Term }
 import ./multipliers { Crowded, Solution }
 import ./network { Network }
-import ./routing
-import ./wiring { LaneId, Loop }
+import ./routing { Loop }
+import ./wiring { LaneId }
 
 // Only the first shows that no design exists. The others say where the search for one gave up.
 pub type Refusal = over_capacity(List<Bottleneck>) | looped(Loop) | crowded(Crowded)

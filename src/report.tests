@@ -48,8 +48,9 @@ test "the printed tables restore the stream on the sample maps" (seed: u32) {
   }
 }
 
-test "the printed tables restore the stream on generated maps" (seed: u32) {
-  expect_printed_tables_work(samples.within_capacity(samples.random_network(seed, false)), seed)
+test "the printed tables restore the stream on generated maps" (seed: u32, has_loops: Bool) {
+  network = samples.within_capacity(samples.random_network(seed, has_loops))
+  expect_printed_tables_work(network, seed)
 }
 
 test "running out of multipliers isn't blamed on capacity" {

@@ -1,6 +1,7 @@
+import random
 import ./map_file
 import ./samples
-import ./wiring { LaneId, Loop }
+import ./wiring { LaneId }
 
 // Follows each route through the wiring, and checks that no lane comes before one that feeds it.
 fn expect_routed(network: Network, routing: Routing) {
@@ -49,6 +50,63 @@ test "a failure that misses a route adds no other" {
   expect route_all(network).routes.size == 2
 }
 
-test "a ring that would feed into itself is refused" {
+test "a ring that would feed into itself is refused, unless it has a spare lane" {
   expect route_all(map_file.parse(samples.ring_text)) fails Loop { links: [2, 3, 4, 5] }
+
+  wider = map_file.parse(samples.ring_text.replace("-> b 1", "-> b 2"))
+  expect_routed(wider, route_all(wider))
+}
+
+// A one-way ring of four sites with two ways in, which can each fail, and up to two chords.
+fn random_ring(seed: u32) -> Network {
+  var rng = random.new(seed), text = "source hub\nrate 1\nfail in0\nfail in1\n"
+  text.add("link in0 hub -> s0 1\nlink in1 hub -> s{rng.between(1, 3)} 1\n")
+  for site in 0..4 {
+    text.add("link ring{site} s{site} -> s{(site + 1) % 4} 1\n")
+    if site == 3 or rng.chance(0.9) { text.add("receiver s{site}\n") }
+  }
+
+  for chord in 0..rng.between(0, 2) {
+    from = rng.below(4)
+    text.add("link chord{chord} s{from} -> s{(from + rng.between(1, 3)) % 4} 1\n")
+    if rng.chance(0.5) { text.add("fail chord{chord} in{rng.below(2)}\n") }
+  }
+
+  map_file.parse(text)
+}
+
+// Whether the rest of the links can follow `order` so that, when each sends once in its turn, every
+// receiver hears in every case. With one lane on each link, that's when a wiring exists.
+fn has_sending_order(network: Network, order: [LinkId]) -> Bool {
+  if order.size < network.links.size {
+    rest =
+      List.filled_by(network.links.size, link => LinkId(link)).filter(link => not order.has(link))
+    return rest.any(next => has_sending_order(network, order + [next]))
+  }
+
+  network.cases.all(case => {
+    var has_heard = List.filled_by(network.sites.size, site => site == network.source)
+    for id in order {
+      link = network.links[id]
+      if has_heard[link.from] and not case.failed.has(id) { has_heard[link.to] = true }
+    }
+
+    network.receivers.all(receiver => has_heard[receiver])
+  })
+}
+
+test "a small ring is refused only if no wiring exists" (seed: u32) {
+  network = random_ring(seed)
+  if has_sending_order(network, [0, 1]) {
+    expect_routed(network, route_all(network, max_retries: 100))
+  } else {
+    expect route_all(network, max_retries: 100) fails Loop { .. }
+  }
+}
+
+test "a turn that would close a loop is given up for a longer way" {
+  bypass = "link long1 a -> far 1\nlink long2 far -> farther 1\nlink long3 farther -> b 1"
+  network = map_file.parse("{samples.ring_text}{bypass}")
+  expect route_all(network, max_retries: 0) fails Loop { .. }
+  expect_routed(network, route_all(network))
 }

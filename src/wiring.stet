@@ -12,9 +12,8 @@ pub data Lane { link: LinkId, inputs: List<LaneId> }
 // The lanes that one part of the stream follows, from the source to a receiver.
 pub type Track = List<LaneId>
 
-// Each of these links would feed the next, and the last would feed the first, which is the one that
-// comes earliest in the map.
-pub data Loop { links: List<LinkId> }
+// Each of these lanes would feed the next, and the last would feed the first.
+pub data Cycle { lanes: List<LaneId> }
 
 pub type Wiring {
   pub readonly lanes: List<Lane>,
@@ -28,7 +27,8 @@ pub fn Wiring.new(network: Network) -> Wiring {
 }
 
 // Returns a track for each path, and no two of them share a lane. Together the paths have to fit
-// their links. It fails with a Loop if every lane that's left on a link would feed into itself.
+// their links. It fails with a Cycle if every lane that's left on a link would feed into itself,
+// and what it had laid by then stays until `keep_only`.
 pub fn Wiring.add(edit self, paths: [Path]) -> List<Track> {
   var tracks = List<Track>(), taken = Set<LaneId>()
   for path in paths {
@@ -56,20 +56,31 @@ fn Wiring.choose_lane(edit self, link: LinkId, input: LaneId?, taken: Set<LaneId
 
   upstream = @upstream_of(from)
   if free.first_where(lane => not upstream.has(lane)) is some(lane) { return lane }
-  if @lanes_by_link[link].size < @lane_limits[link] { return @add_lane(link) }
+  if @has_spare_lane(link) { return @add_lane(link) }
 
-  var links: List<LinkId> = [link], lane = first
+  var lanes: List<LaneId> = [first], lane = first
   while lane != from {
     lane = upstream.get(lane) else panic("every lane that's upstream leads to the input")
-    links.push(@lanes[lane].link)
+    lanes.push(lane)
   }
 
-  start = links.find_min_by(id => id) else panic("a loop has links")
-  fail Loop { links: links[start..] + links[..start] }
+  fail Cycle { lanes }
+}
+
+// Forgets which lanes feed which, apart from what these tracks need.
+pub fn Wiring.keep_only(edit self, tracks: [Track]) {
+  for edit lane in @lanes { lane.inputs.clear() }
+  for track in tracks {
+    for step in 1..track.size { @lanes[track[step]].inputs.push_unique(track[step - 1]) }
+  }
+}
+
+pub fn Wiring.has_spare_lane(self, link: LinkId) -> Bool {
+  @lanes_by_link[link].size < @lane_limits[link]
 }
 
 fn Wiring.add_lane(edit self, link: LinkId) -> LaneId {
-  require @lanes_by_link[link].size < @lane_limits[link]
+  require @has_spare_lane(link)
 
   @lanes_by_link[link].push(@lanes.size)
   @lanes.push(Lane { link, inputs: [] })
