@@ -10,11 +10,17 @@ pub data Bottleneck { receiver: SiteId, case: Case, links: List<LinkId>, capacit
 pub fn bottlenecks(network: Network) -> List<Bottleneck> {
   ends = network.links.map(link => (Int(link.from), Int(link.to)))
   flows = graph.Network.from_edges(network.sites.size, ends) else panic("links join known sites")
+  full = network.links.map(link => u32(link.capacity))
 
   var found = List<Bottleneck>()
   for receiver in network.receivers {
+    intact = flows.max_flow(network.source, receiver, full)
     for case in network.cases {
-      var capacities = network.links.map(link => u32(link.capacity))
+      // A failure takes away no more than its links were carrying.
+      lost = case.failed.sum(link => Int(intact.edge_flows[link]))
+      if intact.total - lost >= network.rate { continue }
+
+      var capacities = copy full
       for link in case.failed { capacities[link] = 0 }
       flow = flows.max_flow(network.source, receiver, capacities)
       if flow.total >= network.rate { continue }

@@ -52,6 +52,15 @@ pub fn divide(a: u8, b: u8) -> u8 {
   times(inverses[b], a)
 }
 
+// The sum of the products of the bytes in the same places.
+pub fn dot(a: [u8], b: [u8]) -> u8 {
+  require a.size == b.size
+
+  var sum: u8 = 0
+  for at, byte in a { sum ^= times(byte, b[at]) }
+  sum
+}
+
 // Adds `factor` times each byte of `from` to the byte of `to` in the same place.
 pub simd fn add_scaled(edit to: [u8], factor: u8, from: [u8]) {
   require to.size == from.size

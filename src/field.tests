@@ -28,3 +28,5 @@ test "add_scaled agrees with multiply" (factor: u8, pairs: List<(u8, u8)>) {
   add_scaled(edit sums, factor, pairs.map(pair => pair.1))
   expect sums == pairs.map(((to, from)) => to ^ multiply(factor, from))
 }
+
+expect dot([0x80, 0, 1], [2, 9, 0x10]) == 0x0d

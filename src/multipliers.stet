@@ -102,6 +102,8 @@ fn solve(conditions: [List<u8>], count: Size, edit rng: random.Rng) -> List<u8>?
 
 // Gives each factor in turn the first value, counting from its start, that isn't ruled out.
 fn solve_in_order(conditions: [List<u8>], order: [Int], starts: [u8]) -> List<u8>? {
+  require starts.size == order.size, conditions.all(weights => weights.size == order.size)
+
   settled_by = conditions.map(weights => order.last_where(index => weights[index] != 0))
   var factors = List.filled(order.size, u8(0)), sums = List.filled(conditions.size, u8(0))
   for index in order {
@@ -146,13 +148,13 @@ fn Frontier.new(case: Size, parts: Size) -> Frontier {
 // The frontier stays independent exactly if the new lane has some of that too.
 fn Frontier.weights(self, track: Size, inputs: [Signal], mixtures: Mixtures) -> List<u8> {
   parts = @signals.size
-  inputs.map(input => {
-    var weight: u8 = 0
-    for part, factor in mixtures.of(input) {
-      weight ^= field.times(factor, @inverse[part * parts + track])
-    }
+  column = List.filled_by(parts, part => @inverse[part * parts + track])
 
-    weight
+  // A part of the stream has itself as its whole mixture.
+  inputs.map(input => if input < parts {
+    column[input]
+  } else {
+    field.dot(mixtures.of(input), column)
   })
 }
 
