@@ -1,9 +1,15 @@
 // Decides whether a design may be accepted. It knows nothing of how the design was found.
 import ./design { Decoder, Design, Signal, Table, Term }
 import ./field
+import ./linearity { unit, units_are_enough }
 import ./network { Case, Network, SiteId }
+import ./promises {
+  carried, decodes, mixed, restores, restores_every_round, restores_every_stream, rows_for,
+}
 
 pub fn is_sound(network: Network, design: Design) -> Bool {
+  claim if result { restores_every_stream(network, design) }
+
   relays_are_local(network, design)
     and decoders_are_local(network, design)
     and fits_capacity(network, design)
@@ -60,15 +66,51 @@ fn fits_capacity(network: Network, design: Design) -> Bool {
   true
 }
 
-// The rules are linear, so it's enough to try the rounds in which one byte is 1 and the rest are 0.
 fn restores_stream(network: Network, design: Design) -> Bool {
+  require design.parts > 0
+  claim if result { restores_every_stream(network, design) }
+
   for index, case in network.cases {
-    for part in 0..design.parts {
-      round = List.filled_by(design.parts, other => u8(other == part))
-      signals = carry(design, case, round)
-      for decoder in design.decoders {
-        if decoder.table(index).rows.map(row => mix(row, signals)) != round { return false }
-      }
+    invariant every done in 0..index { restores_every_round(design, done, network.cases[done]) }
+
+    if not restores_case(design, index, case) { return false }
+  }
+
+  true
+}
+
+// The rules are linear, so it's enough to try the rounds in which one byte is 1 and the rest are 0.
+fn restores_case(design: Design, index: Size, case: Case) -> Bool {
+  require design.parts > 0
+  claim if result { restores_every_round(design, index, case) }
+
+  for part in 0..design.parts {
+    invariant every done in 0..part { restores(design, index, case, unit(design.parts, done)) }
+
+    round = List.filled_by(design.parts, other => if other == part { u8(1) } else { 0 })
+    prove round == unit(design.parts, part)
+    if not restores_round(design, index, case, round) { return false }
+  }
+
+  proof units_are_enough(design, index, case)
+  true
+}
+
+fn restores_round(design: Design, index: Size, case: Case, round: [u8]) -> Bool {
+  claim if result { restores(design, index, case, round) }
+
+  signals = carry(design, case, round)
+  for receiver, decoder in design.decoders {
+    invariant every done in 0..receiver {
+      decodes(rows_for(design.decoders[done], index), signals, round)
+    }
+
+    rows = decoder.table(index).rows
+    if rows.size != round.size { return false }
+    for part, row in rows {
+      invariant every done in 0..part { mixed(rows[done], signals) == round[done] }
+
+      if mix(row, signals) != round[part] { return false }
     }
   }
 
@@ -77,8 +119,12 @@ fn restores_stream(network: Network, design: Design) -> Bool {
 
 // Sends one round through the relays, and returns the value of each signal.
 fn carry(design: Design, case: Case, round: [u8]) -> List<u8> {
+  claim result == carried(design.rules, case, round)
+
   var signals = copy round
-  for rule in design.rules {
+  for lane, rule in design.rules {
+    invariant signals == carried(design.rules[..lane], case, round)
+
     signals.push(if case.failed.has(rule.link) { 0 } else { mix(rule.terms, signals) })
   }
 
@@ -86,7 +132,14 @@ fn carry(design: Design, case: Case, round: [u8]) -> List<u8> {
 }
 
 fn mix(terms: [Term], signals: [u8]) -> u8 {
+  claim result == mixed(terms, signals)
+
   var sum: u8 = 0
-  for term in terms { sum ^= field.times(term.factor, signals[term.signal]) }
+  for at, term in terms {
+    invariant sum == mixed(terms[..at], signals)
+
+    sum ^= field.times(term.factor, signals[term.signal])
+  }
+
   sum
 }

@@ -4,6 +4,7 @@ import ./check
 import ./design { Decoder, Design, Rule, Signal, Table, Term }
 import ./multipliers { Crowded, Solution }
 import ./network { Network }
+import ./promises
 import ./routing { Loop }
 import ./wiring { LaneId }
 
@@ -11,6 +12,7 @@ import ./wiring { LaneId }
 pub type Refusal = over_capacity(List<Bottleneck>) | looped(Loop) | crowded(Crowded)
 
 pub fn plan(network: Network) -> Design {
+  claim if succeeds { promises.restores_every_stream(network, result) }
   claim if succeeds { check.is_sound(network, result) }
 
   bottlenecks = capacity.bottlenecks(network)
