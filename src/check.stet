@@ -3,60 +3,25 @@ import ./design { Decoder, Design, Signal, Table, Term }
 import ./field
 import ./linearity { unit, units_are_enough }
 import ./network { Case, Network, SiteId }
-import ./promises {
-  carried, decodes, mixed, restores, restores_every_round, restores_every_stream, rows_for,
-}
+import ./promises { carried, decodes, mixed, restores, restores_every_round, rows_for }
 
 pub fn is_sound(network: Network, design: Design) -> Bool {
-  claim if result { restores_every_stream(network, design) }
+  claim if result { promises.stays_within_capacity(network, design) }
+  claim if result { promises.relays_use_what_arrives(network, design) }
+  claim if result { promises.receivers_use_what_arrives(network, design) }
+  claim if result { promises.restores_every_stream(network, design) }
 
-  relays_are_local(network, design)
+  fits_capacity(network, design)
+    and relays_are_local(network, design)
     and decoders_are_local(network, design)
-    and fits_capacity(network, design)
     and restores_stream(network, design)
 }
 
-// Each rule uses only signals that come before its own, and that are at the start of its link.
-fn relays_are_local(network: Network, design: Design) -> Bool {
-  if not design.rules.all(rule => rule.link < network.links.size) { return false }
-  for lane, rule in design.rules {
-    site = network.links[rule.link].from
-    for term in rule.terms {
-      if term.signal >= design.parts + lane { return false }
-      if not is_at(network, design, term.signal, site) { return false }
-    }
-  }
-
-  true
-}
-
-// Each receiver has a full table for each case, which uses only signals that are at that receiver.
-fn decoders_are_local(network: Network, design: Design) -> Bool {
-  if design.decoders.size != network.receivers.size { return false }
-  for index, decoder in design.decoders {
-    site = network.receivers[index]
-    if decoder.table_for_case.size != network.cases.size { return false }
-    if not decoder.table_for_case.all(number => number < decoder.tables.size) { return false }
-    for table in decoder.tables {
-      if table.rows.size != design.parts { return false }
-      for row in table.rows {
-        if not row.all(term => is_at(network, design, term.signal, site)) { return false }
-      }
-    }
-  }
-
-  true
-}
-
-fn is_at(network: Network, design: Design, signal: Signal, site: SiteId) -> Bool {
-  if signal < design.parts { return site == network.source }
-  rule = design.rules.get(signal - design.parts) else return false
-  network.links[rule.link].to == site
-}
-
-// Each lane takes up the rate divided by the number of parts.
 fn fits_capacity(network: Network, design: Design) -> Bool {
+  claim if result { promises.stays_within_capacity(network, design) }
+
   if design.parts == 0 { return false }
+  if not design.rules.all(rule => rule.link < network.links.size) { return false }
   for id, link in network.links {
     if i128(design.lanes_on(id)) * network.rate > i128(link.capacity) * design.parts {
       return false
@@ -66,9 +31,64 @@ fn fits_capacity(network: Network, design: Design) -> Bool {
   true
 }
 
+// Each rule uses only signals that come before its own, and that are at the start of its link.
+fn relays_are_local(network: Network, design: Design) -> Bool {
+  claim if result { promises.relays_use_what_arrives(network, design) }
+
+  for lane, rule in design.rules {
+    invariant every done in 0..lane { promises.rule_uses_what_arrives(network, design, done) }
+
+    site = network.links[rule.link].from
+    if not rule.terms.all(term => term.signal < design.parts + lane) { return false }
+    if not are_at(network, design, rule.terms, site) { return false }
+  }
+
+  true
+}
+
+// Each receiver has a table for each case, which uses only signals that are at that receiver.
+fn decoders_are_local(network: Network, design: Design) -> Bool {
+  claim if result { promises.receivers_use_what_arrives(network, design) }
+
+  if design.decoders.size != network.receivers.size { return false }
+  for index, decoder in design.decoders {
+    invariant every done in 0..index {
+      promises.tables_use_what_arrives(
+        network,
+        design,
+        design.decoders[done].tables,
+        network.receivers[done],
+      )
+    }
+
+    site = network.receivers[index]
+    if decoder.table_for_case.size != network.cases.size { return false }
+    if not decoder.table_for_case.all(number => number < decoder.tables.size) { return false }
+    if not decoder.tables.all(table => table.rows.all(row => are_at(network, design, row, site))) {
+      return false
+    }
+  }
+
+  true
+}
+
+fn are_at(network: Network, design: Design, terms: [Term], site: SiteId) -> Bool {
+  claim if result {
+    every term in terms { promises.arrives_at(network, design, term.signal, site) }
+  }
+
+  terms.all(term => site_of(network, design, term.signal) == site)
+}
+
+fn site_of(network: Network, design: Design, signal: Signal) -> SiteId? {
+  if signal < design.parts { return network.source }
+  rule = try design.rules.get(signal - design.parts)
+  network.links.get(rule.link)?.to
+}
+
 fn restores_stream(network: Network, design: Design) -> Bool {
   require design.parts > 0
-  claim if result { restores_every_stream(network, design) }
+  claim if result { promises.restores_every_stream(network, design) }
 
   for index, case in network.cases {
     invariant every done in 0..index { restores_every_round(design, done, network.cases[done]) }

@@ -13,7 +13,9 @@ pub type Refusal = over_capacity(List<Bottleneck>) | looped(Loop) | crowded(Crow
 
 pub fn plan(network: Network) -> Design {
   claim if succeeds { promises.restores_every_stream(network, result) }
-  claim if succeeds { check.is_sound(network, result) }
+  claim if succeeds { promises.stays_within_capacity(network, result) }
+  claim if succeeds { promises.relays_use_what_arrives(network, result) }
+  claim if succeeds { promises.receivers_use_what_arrives(network, result) }
 
   bottlenecks = capacity.bottlenecks(network)
   if not bottlenecks.is_empty() { fail Refusal.over_capacity(bottlenecks) }

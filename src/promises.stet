@@ -1,7 +1,62 @@
 // What an accepted design promises, in the terms that the claims use. None of this runs.
-import ./design { Decoder, Design, Rule, Term }
+import ./design { Decoder, Design, Rule, Table, Term }
 import ./field
 import ./network { Case, Network }
+
+// Each lane takes up the rate divided by the number of parts.
+pub spec fn stays_within_capacity(network: Network, design: Design) -> Bool {
+  design.parts > 0
+    and (every rule in design.rules { rule.link < network.links.size })
+    and every id in 0..network.links.size {
+      design.rules.count(rule => rule.link == id) * network.rate
+        <= network.links[id].capacity * design.parts
+    }
+}
+
+// A relay uses only what has reached it by the time that it sends.
+pub spec fn relays_use_what_arrives(network: Network, design: Design) -> Bool {
+  every lane in 0..design.rules.size { rule_uses_what_arrives(network, design, lane) }
+}
+
+pub spec fn rule_uses_what_arrives(network: Network, design: Design, lane: Int) -> Bool {
+  rule = design.rules.get(lane) else return false
+  link = network.links.get(rule.link) else return false
+  every term in rule.terms {
+    term.signal < design.parts + lane and arrives_at(network, design, term.signal, link.from)
+  }
+}
+
+// Every receiver has a decoder, which uses only what has reached that receiver.
+pub spec fn receivers_use_what_arrives(network: Network, design: Design) -> Bool {
+  design.decoders.size == network.receivers.size and every index in 0..network.receivers.size {
+    tables_use_what_arrives(
+      network,
+      design,
+      design.decoders[index].tables,
+      network.receivers[index],
+    )
+  }
+}
+
+pub spec fn tables_use_what_arrives(
+  network: Network,
+  design: Design,
+  tables: [Table],
+  site: Int,
+) -> Bool {
+  every table in tables {
+    every row in table.rows {
+      every term in row { arrives_at(network, design, term.signal, site) }
+    }
+  }
+}
+
+pub spec fn arrives_at(network: Network, design: Design, signal: Int, site: Int) -> Bool {
+  if signal < design.parts { return site == network.source }
+  rule = design.rules.get(signal - design.parts) else return false
+  link = network.links.get(rule.link) else return false
+  link.to == site
+}
 
 // In every case, every receiver decodes exactly the bytes that the source was given. Nothing is
 // kept from one round to the next, so what holds for every round holds for every stream.
