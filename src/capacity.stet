@@ -5,9 +5,31 @@ import ./network { Case, LinkId, Network, SiteId }
 // In this case, all that reaches the receiver has to pass through these links, which are too small.
 pub data Bottleneck { receiver: SiteId, case: Case, links: List<LinkId>, capacity: Int }
 
+// The links add up to less than the rate, and there's no way around them.
+pub spec fn is_real(network: Network, bottleneck: Bottleneck) -> Bool {
+  bottleneck.capacity == bottleneck.links.sum(id => Int(network.links.get(id)?.capacity else 0))
+    and bottleneck.capacity < network.rate
+    and every path: [LinkId] {
+      if leads_to(network, bottleneck.case, path, bottleneck.receiver) {
+        any link in path { bottleneck.links.has(link) }
+      }
+    }
+}
+
+// Whether these links all work in this case, and lead from the source to the site.
+spec fn leads_to(network: Network, case: Case, path: [LinkId], site: SiteId) -> Bool {
+  id = path.last() else return site == network.source
+  link = network.links.get(id) else return false
+  link.to == site
+    and not case.failed.has(id)
+    and leads_to(network, case, path[..path.size - 1], link.from)
+}
+
 // Returns a bottleneck for each receiver and case that's short of capacity. If a receiver is short
 // when nothing has failed, its other cases would add nothing, so they're left out.
 pub fn bottlenecks(network: Network) -> List<Bottleneck> {
+  claim every bottleneck in result { is_real(network, bottleneck) }
+
   ends = network.links.map(link => (Int(link.from), Int(link.to)))
   flows = graph.Network.from_edges(network.sites.size, ends) else panic("links join known sites")
   full = network.links.map(link => u32(link.capacity))
@@ -37,14 +59,44 @@ pub fn bottlenecks(network: Network) -> List<Bottleneck> {
 // Returns the working links that lead from the near sites to the others, if they are a bottleneck.
 // This takes nothing on trust from the search that proposed the near sites.
 fn bottleneck_at(network: Network, receiver: SiteId, case: Case, is_near: [Bool]) -> Bottleneck? {
+  claim if result is some(bottleneck) { is_real(network, bottleneck) }
+
   if not is_near[network.source] or is_near[receiver] { return none }
 
   var links = List<LinkId>()
   for id, link in network.links {
-    if is_near[link.from] and not is_near[link.to] and not case.failed.has(id) { links.push(id) }
+    invariant every done in 0..id {
+      if crosses(network, case, is_near, done) { links.has(done) }
+    }
+
+    (starts_near, ends_near) = (is_near[link.from], is_near[link.to])
+    if starts_near and not ends_near and not case.failed.has(id) { links.push(id) }
   }
 
   capacity = links.sum(id => Int(network.links[id].capacity))
   if capacity >= network.rate { return none }
+  prove every path: [LinkId] {
+    if leads_to(network, case, path, receiver) {
+      any link in path { links.has(link) }
+    }
+  } by {
+    path_crosses(network, case, is_near, path, receiver)
+  }
+
   Bottleneck { receiver, case, links, capacity }
+}
+
+spec fn crosses(network: Network, case: Case, is_near: [Bool], id: Int) -> Bool {
+  link = network.links.get(id) else return false
+  is_near.get(link.from) == true and is_near.get(link.to) != true and not case.failed.has(id)
+}
+
+proof fn path_crosses(network: Network, case: Case, is_near: [Bool], path: [LinkId], site: SiteId) {
+  require is_near.get(network.source) == true, is_near.get(site) != true
+  require leads_to(network, case, path, site)
+  claim any link in path { crosses(network, case, is_near, link) }
+
+  if path.last() is some(id) and not crosses(network, case, is_near, id) {
+    path_crosses(network, case, is_near, path[..path.size - 1], network.links[id].from)
+  }
 }

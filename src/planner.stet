@@ -13,6 +13,10 @@ pub type Refusal = over_capacity(List<Bottleneck>) | looped(Loop) | crowded(Crow
 
 pub fn plan(network: Network) -> Design {
   claim if succeeds { promises.restores_every_stream(network, result) }
+  claim if fails Refusal.over_capacity(found) {
+    found.size > 0 and every bottleneck in found { capacity.is_real(network, bottleneck) }
+  }
+
   claim if succeeds { promises.stays_within_capacity(network, result) }
   claim if succeeds { promises.relays_use_what_arrives(network, result) }
   claim if succeeds { promises.receivers_use_what_arrives(network, result) }
