@@ -25,30 +25,59 @@ spec fn leads_to(network: Network, case: Case, path: [LinkId], site: SiteId) -> 
     and leads_to(network, case, path[..path.size - 1], link.from)
 }
 
+// A maximum flow that fell short, and the sites to which it could still have sent more.
+data Shortfall { receiver: SiteId, case: Case, is_near: List<Bool> }
+
 // Returns a bottleneck for each receiver and case that's short of capacity. If a receiver is short
 // when nothing has failed, its other cases would add nothing, so they're left out.
 pub fn bottlenecks(network: Network) -> List<Bottleneck> {
   claim every bottleneck in result { is_real(network, bottleneck) }
 
+  var found = List<Bottleneck>()
+  for short in shortfalls(network, network.links.map(link => u32(link.capacity)), network.rate) {
+    bottleneck = bottleneck_at(network, short.receiver, short.case, short.is_near)
+    found.push(bottleneck else panic("a maximum flow is as large as its minimum cut"))
+  }
+
+  found
+}
+
+// The fewest parts into which the stream can be split, so that whole lanes are enough in every
+// case. The tables grow with its square. The network has to have the capacity, and then the search
+// ends by the time that a lane is one unit of the rate.
+pub fn fewest_parts(network: Network) -> Size {
+  // Most numbers are ruled out by a cut that was too narrow for an earlier one, without any flows.
+  var cuts = Set<List<LinkId>>()
+  for parts in 1..=network.rate {
+    lanes = network.useful_lanes(parts)
+    if cuts.any(cut => cut.sum(link => Int(lanes[link])) < parts) { continue }
+
+    found = shortfalls(network, lanes, parts)
+    if found.is_empty() { return parts }
+    for short in found { cuts.add(crossing_links(network, short.case, short.is_near)) }
+  }
+
+  panic("the network has the capacity")
+}
+
+fn shortfalls(network: Network, capacities: [u32], demand: Int) -> List<Shortfall> {
   ends = network.links.map(link => (Int(link.from), Int(link.to)))
   flows = graph.Network.from_edges(network.sites.size, ends) else panic("links join known sites")
-  full = network.links.map(link => u32(link.capacity))
 
-  var found = List<Bottleneck>()
+  var found = List<Shortfall>()
   for receiver in network.receivers {
-    intact = flows.max_flow(network.source, receiver, full)
+    intact = flows.max_flow(network.source, receiver, capacities)
     for case in network.cases {
       // A failure takes away no more than its links were carrying.
       lost = case.failed.sum(link => Int(intact.edge_flows[link]))
-      if intact.total - lost >= network.rate { continue }
+      if intact.total - lost >= demand { continue }
 
-      var capacities = copy full
-      for link in case.failed { capacities[link] = 0 }
-      flow = flows.max_flow(network.source, receiver, capacities)
-      if flow.total >= network.rate { continue }
+      var working = copy capacities
+      for link in case.failed { working[link] = 0 }
+      flow = flows.max_flow(network.source, receiver, working)
+      if flow.total >= demand { continue }
 
-      bottleneck = bottleneck_at(network, receiver, case, flow.is_source_side)
-      found.push(bottleneck else panic("a maximum flow is as large as its minimum cut"))
+      found.push(Shortfall { receiver, case, is_near: flow.is_source_side })
       if case.failed.is_empty() { break }
     }
   }
@@ -56,23 +85,13 @@ pub fn bottlenecks(network: Network) -> List<Bottleneck> {
   found
 }
 
-// Returns the working links that lead from the near sites to the others, if they are a bottleneck.
+// Returns the working links that lead from the near sites to the others, if they're a bottleneck.
 // This takes nothing on trust from the search that proposed the near sites.
 fn bottleneck_at(network: Network, receiver: SiteId, case: Case, is_near: [Bool]) -> Bottleneck? {
   claim if result is some(bottleneck) { is_real(network, bottleneck) }
 
   if not is_near[network.source] or is_near[receiver] { return none }
-
-  var links = List<LinkId>()
-  for id, link in network.links {
-    invariant every done in 0..id {
-      if crosses(network, case, is_near, done) { links.has(done) }
-    }
-
-    (starts_near, ends_near) = (is_near[link.from], is_near[link.to])
-    if starts_near and not ends_near and not case.failed.has(id) { links.push(id) }
-  }
-
+  links = crossing_links(network, case, is_near)
   capacity = links.sum(id => Int(network.links[id].capacity))
   if capacity >= network.rate { return none }
   prove every path: [LinkId] {
@@ -84,6 +103,24 @@ fn bottleneck_at(network: Network, receiver: SiteId, case: Case, is_near: [Bool]
   }
 
   Bottleneck { receiver, case, links, capacity }
+}
+
+fn crossing_links(network: Network, case: Case, is_near: [Bool]) -> List<LinkId> {
+  claim every id in 0..network.links.size {
+    if crosses(network, case, is_near, id) { result.has(id) }
+  }
+
+  var links = List<LinkId>()
+  for id, link in network.links {
+    invariant every done in 0..id {
+      if crosses(network, case, is_near, done) { links.has(done) }
+    }
+
+    (starts_near, ends_near) = (is_near[link.from], is_near[link.to])
+    if starts_near and not ends_near and not case.failed.has(id) { links.push(id) }
+  }
+
+  links
 }
 
 spec fn crosses(network: Network, case: Case, is_near: [Bool], id: Int) -> Bool {

@@ -44,3 +44,32 @@ test "the largest capacities add up without overflow" {
   network = map_file.parse("source a\nrate 4294967295\nreceiver b\n{links}")
   expect bottlenecks(network).map(found => found.capacity) == [4_294_967_294]
 }
+
+// For a source that's joined to its receiver by links of these capacities.
+fn parts_for(rate: Int, capacities: List<Int>) -> Size {
+  var text = "source a\nrate {rate}\nreceiver b\n"
+  for link, capacity in capacities { text.add("link l{link} a -> b {capacity}\n") }
+  fewest_parts(map_file.parse(text))
+}
+
+test parts_for {
+  2, [1, 1, 1]                                  => 2
+  20, [10, 155]                                 => 1
+  1200, [622, 622]                              => 2
+  1_000_001, [1_000_000, 500_000]               => 3
+  20_000_000, [5_000_000, 15_000_000]           => 4
+  4_294_967_295, [4_294_967_294, 4_294_967_294] => 2
+  101, [50, 51]                                 => 101
+}
+
+test "the fewest parts are those that a plain search finds" (seed: u32, has_loops: Bool) {
+  network = samples.within_capacity(samples.random_network(seed, has_loops))
+  parts = fewest_parts(network)
+  for tried in 1..=parts {
+    fits = network.receivers.all(receiver => {
+      network.cases.all(case => samples.plain_lanes(network, receiver, case, tried) >= tried)
+    })
+
+    expect fits == (tried == parts)
+  }
+}

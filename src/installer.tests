@@ -6,7 +6,7 @@ import ./network { Case, Network }
 data Equation { site: Text, name: Text, terms: List<(Int, Text)> }
 
 data Printed {
-  lane_size: Int = 0,
+  parts: Int = 0,
   relays: List<Equation> = [],
   decoding: Map<(Text, Int), List<Equation>> = Map(),  // by receiver and case
 }
@@ -16,12 +16,10 @@ pub fn expect_tables_work(network: Network, output: Str, bytes: [u8]) {
   printed = read_tables(output)
   for link in network.links {
     lanes = printed.relays.count(rule => link_of(rule.name) == link.name)
-    expect lanes * printed.lane_size <= link.capacity
+    expect lanes * network.rate <= link.capacity * printed.parts
   }
 
-  expect network.rate % printed.lane_size == 0
-  round =
-    List.filled_by(network.rate / printed.lane_size, part => ("x{part + 1}", Int(bytes[part])))
+  round = List.filled_by(printed.parts, part => ("x{part + 1}", Int(bytes[part])))
   for number, case in network.cases {
     known = deliver(network, printed.relays, case, round)
     for receiver in network.receivers {
@@ -36,7 +34,8 @@ fn read_tables(output: Str) -> Printed {
   for line in output.lines() {
     (left, right) = line.cut('=')
     match (left.words().list()[..], right) {
-      (["The", "stream", ..], _) => printed.lane_size = number(line.cut_last(' ').1 else "")
+      (["The", "stream", "goes", "in", "one", ..], _) => printed.parts = 1
+      (["The", "stream", _, _, _, _, "x1", "to", last, ..], _) => printed.parts = number(last[1..])
       (["Decoding", "at", receiver], _) => site = receiver
       (["Sample", "of", ..], none) => break
       (["case" | "cases", ..], none) => cases = left.words().list()[1..].flat_map(run => range(run))

@@ -28,7 +28,7 @@ type Frontier { case: Size, signals: List<Signal>, inverse: List<u8> }
 data Place { frontier: Size, track: Size }
 
 pub fn choose(network: Network, routing: Routing) -> Solution {
-  parts = network.parts()
+  parts = routing.parts
   lanes = routing.wiring.lanes
   var frontiers = List<Frontier>(), places = List.filled(lanes.size, List<Place>())
   for receiver in network.receivers {

@@ -26,22 +26,12 @@ pub fn Network.case_name(self, case: Case) -> Text {
   "fail {case.failed.map(link => @links[link].name).join(" ")}"
 }
 
-// The share of the rate that one lane carries. It's the largest that wastes nothing that one
-// receiver could use, so a map gets the same tables whether it counts in bits or in gigabits.
-pub fn Network.lane_size(self) -> Amount {
-  var size = @rate
-  for link in @links {
-    if link.capacity < @rate { size = size.gcd(link.capacity) }
-  }
-
-  size
+// How many lanes fit on each link, if the stream is split into this many parts.
+pub fn Network.lane_limits(self, parts: Size) -> List<Size> {
+  @links.map(link => Size(i128(link.capacity) * parts / @rate))
 }
 
-// How many parts the stream is split into.
-pub fn Network.parts(self) -> Size { @rate / @lane_size() }
-
-// How many lanes fit on each link.
-pub fn Network.lane_limits(self) -> List<Size> {
-  size = @lane_size()
-  @links.map(link => link.capacity / size)
+// How many of each link's lanes one receiver could use.
+pub fn Network.useful_lanes(self, parts: Size) -> List<u32> {
+  @lane_limits(parts).map(limit => u32(min(limit, parts)))
 }

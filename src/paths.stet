@@ -24,7 +24,7 @@ pub type Finder {
   penalties: Map<Size, u32> = Map(),  // by edge, on top of its cost
 }
 
-pub fn Finder.new(network: Network) -> Finder {
+pub fn Finder.new(network: Network, parts: Size) -> Finder {
   link_count = network.links.size
   first_site = 2 * link_count
   var edges = List.filled_by(link_count, id => (id, link_count + id))
@@ -43,8 +43,7 @@ pub fn Finder.new(network: Network) -> Finder {
     }
   }
 
-  parts = network.parts()
-  var capacities = network.lane_limits().map(limit => u32(limit))
+  var capacities = network.useful_lanes(parts)
   capacities.grow_to(edges.size, u32(parts))
 
   var costs = List.filled(edges.size, u32(0))

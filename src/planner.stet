@@ -24,11 +24,25 @@ pub fn plan(network: Network) -> Design {
   bottlenecks = capacity.bottlenecks(network)
   if not bottlenecks.is_empty() { fail Refusal.over_capacity(bottlenecks) }
 
-  routed = routing.route_all(network) catch e { fail Refusal.looped(e) }
-  solution = multipliers.choose(network, routed) catch e { fail Refusal.crowded(e) }
-  design = compact(network.parts(), routed.wiring.order(), solution)
+  // Lanes of half the size waste less of each link, and give the search more to choose from.
+  // If that fails too, the first reason is the simpler one to show.
+  parts = capacity.fewest_parts(network)
+  design = search(network, parts) catch e {
+    search(network, 2 * parts) catch _ {
+      fail match e {
+        Loop(found) => Refusal.looped(found)
+        Crowded(found) => Refusal.crowded(found)
+      }
+    }
+  }
+
   if not check.is_sound(network, design) { panic("the design that was found fails its check") }
   design
+}
+
+fn search(network: Network, parts: Size) -> Design {
+  routed = routing.route_all(network, parts)
+  compact(parts, routed.wiring.order(), multipliers.choose(network, routed))
 }
 
 // Keeps the lanes that some receiver depends on, and numbers them in the given order.

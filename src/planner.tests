@@ -45,3 +45,8 @@ test "a lane that no receiver depends on is dropped" {
     decoders: [Decoder { tables: [Table { rows: [terms([(9, 2)])] }], table_for_case: [0] }],
   }
 }
+
+test "a ring that has no room for another whole stream is served in halves" {
+  text = samples.ring_text.replace("rate 1", "rate 2").replace(" 1\n", " 3\n")
+  expect plan(map_file.parse(text)).parts == 2
+}

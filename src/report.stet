@@ -19,10 +19,10 @@ pub fn tables(network: Network, design: Design) -> Text {
 fn summary(network: Network, design: Design) -> Text {
   receivers = network.receivers.size.with_noun("receiver", "receivers")
   failures = (network.cases.size - 1).with_noun("listed failure", "listed failures")
-  parts = if design.parts == 1 { "one part, x1" } else { "parts x1 to x{design.parts}" }
+  parts = if design.parts == 1 { "one part, x1" } else { "equal parts x1 to x{design.parts}" }
   """
     Rate {network.rate} from {network.sites[network.source]} to {receivers}, with {failures}.
-    The stream goes in {parts}. LINK.N is a lane of a link, and carries {network.lane_size()}.
+    The stream goes in {parts}. LINK.N is a lane of a link, the size of one part.
     Multipliers are hex bytes in GF(256) modulo 0x11d, + is XOR, and a failed link gives 0.
 
     """
@@ -62,8 +62,10 @@ fn relay_table(network: Network, design: Design, names: [Text]) -> Text {
   "Relay rules, the same in every case\n{indented(rows, [:left, :right])}"
 }
 
+// The load is rounded up to a whole unit.
 fn load_of(network: Network, design: Design, link: Size) -> Text {
-  "{design.lanes_on(link) * network.lane_size()}/{network.links[link].capacity}"
+  load = (design.lanes_on(link) * network.rate).ceil_div(design.parts)
+  "{load}/{network.links[link].capacity}"
 }
 
 fn decoding_table(receiver: Str, decoder: Decoder, names: [Text]) -> Text {

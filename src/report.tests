@@ -12,7 +12,7 @@ test ranges {
 test "the tables of a design that was worked by hand" {
   expect tables(triple(), triple_design()) == """
     Rate 2 from a to 1 receiver, with 2 listed failures.
-    The stream goes in parts x1 to x2. LINK.N is a lane of a link, and carries 1.
+    The stream goes in equal parts x1 to x2. LINK.N is a lane of a link, the size of one part.
     Multipliers are hex bytes in GF(256) modulo 0x11d, + is XOR, and a failed link gives 0.
 
     Relay rules, the same in every case

@@ -10,7 +10,7 @@ import ./wiring { Cycle, LaneId, Track, Wiring }
 // Separate tracks to one receiver, one for each part of the stream.
 pub data Route { receiver: SiteId, tracks: List<Track> }
 
-pub data Routing { wiring: Wiring, routes: List<Route> }
+pub data Routing { parts: Size, wiring: Wiring, routes: List<Route> }
 
 // Each of these links would feed the next, and the last would feed the first, which is the one that
 // comes earliest in the map.
@@ -19,10 +19,11 @@ pub data Loop { links: List<LinkId> }
 // A step from one lane to the next.
 data Turn { from: LaneId, to: LaneId }
 
-// The network has to have the capacity. It fails with the Loop that it met most often, if it can't
-// keep every mixture from feeding into itself.
-pub fn route_all(network: Network, max_retries: u16 = 10_000) -> Routing {
-  var routing = Routing { wiring: Wiring(network), routes: [] }, finder = Finder(network)
+// The network has to have the lanes for this many parts. It fails with the Loop that it met most
+// often, if it can't keep every mixture from feeding into itself.
+pub fn route_all(network: Network, parts: Size, max_retries: u16 = 10_000) -> Routing {
+  var routing = Routing { parts, wiring: Wiring(network, parts), routes: [] }
+  var finder = Finder(network, parts)
   var waiting = Deque<(SiteId, Size)>()
   for index in 0..network.cases.size {
     for receiver in network.receivers { waiting.push_back((receiver, index)) }
@@ -54,7 +55,7 @@ pub fn route_all(network: Network, max_retries: u16 = 10_000) -> Routing {
 fn Routing.add_route(edit self, receiver: SiteId, case: Case, edit finder: Finder) {
   // A failure that misses an earlier route needs no route of its own.
   if @route_for(receiver, case) is not none { return }
-  paths = finder.find(receiver, case) else panic("the network has the capacity")
+  paths = finder.find(receiver, case) else panic("the network has the lanes")
   tracks = @wiring.add(paths)
   @routes.push(Route { receiver, tracks })
   for path in paths { finder.prefer(path) }

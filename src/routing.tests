@@ -1,4 +1,5 @@
 import random
+import ./capacity
 import ./map_file
 import ./samples
 import ./wiring { LaneId }
@@ -10,7 +11,7 @@ fn expect_routed(network: Network, routing: Routing) {
     for case in network.cases {
       route = routing.route_for(receiver, case) else panic("a case has no route")
       used = route.tracks.flat_map(track => track)
-      expect route.tracks.size == network.parts() and Set.of(used).size == used.size
+      expect route.tracks.size == routing.parts and Set.of(used).size == used.size
       for track in route.tracks {
         var site = network.source
         for step, lane in track {
@@ -35,26 +36,26 @@ fn expect_routed(network: Network, routing: Routing) {
 }
 
 test "a map with the capacity and no loops is always routed" (seed: u32) {
-  network = samples.random_network(seed, false)
-  if samples.has_capacity(network) { expect_routed(network, route_all(network)) }
+  network = samples.within_capacity(samples.random_network(seed, false))
+  expect_routed(network, route_all(network, capacity.fewest_parts(network)))
 }
 
 test "the butterfly's receivers share the strait" {
-  routing = route_all(map_file.parse(samples.butterfly_text))
+  routing = route_all(map_file.parse(samples.butterfly_text), 2)
   expect routing.wiring.lanes.size == 9
   expect routing.wiring.lanes.filter(lane => lane.inputs.size > 1).map(lane => lane.link) == [6]
 }
 
 test "a failure that misses a route adds no other" {
   network = map_file.parse("{samples.butterfly_text}link spare hub -> far 1\nfail spare")
-  expect route_all(network).routes.size == 2
+  expect route_all(network, 2).routes.size == 2
 }
 
 test "a ring that would feed into itself is refused, unless it has a spare lane" {
-  expect route_all(map_file.parse(samples.ring_text)) fails Loop { links: [2, 3, 4, 5] }
+  expect route_all(map_file.parse(samples.ring_text), 1) fails Loop { links: [2, 3, 4, 5] }
 
   wider = map_file.parse(samples.ring_text.replace("-> b 1", "-> b 2"))
-  expect_routed(wider, route_all(wider))
+  expect_routed(wider, route_all(wider, 1))
 }
 
 // A one-way ring of four sites with two ways in, which can each fail, and up to two chords.
@@ -98,15 +99,15 @@ fn has_sending_order(network: Network, order: [LinkId]) -> Bool {
 test "a small ring is refused only if no wiring exists" (seed: u32) {
   network = random_ring(seed)
   if has_sending_order(network, [0, 1]) {
-    expect_routed(network, route_all(network, max_retries: 100))
+    expect_routed(network, route_all(network, 1, max_retries: 100))
   } else {
-    expect route_all(network, max_retries: 100) fails Loop { .. }
+    expect route_all(network, 1, max_retries: 100) fails Loop { .. }
   }
 }
 
 test "a turn that would close a loop is given up for a longer way" {
   bypass = "link long1 a -> far 1\nlink long2 far -> farther 1\nlink long3 farther -> b 1"
   network = map_file.parse("{samples.ring_text}{bypass}")
-  expect route_all(network, max_retries: 0) fails Loop { .. }
-  expect_routed(network, route_all(network))
+  expect route_all(network, 1, max_retries: 0) fails Loop { .. }
+  expect_routed(network, route_all(network, 1))
 }

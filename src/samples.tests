@@ -49,8 +49,8 @@ pub fn terms(pairs: [(u8, Size)]) -> List<Term> {
 pub fn random_map(seed: u32, has_loops: Bool) -> Text {
   var rng = random.new(seed), text = "source s0\n"
   sites = rng.between(2, 7)
-  scale = rng.choice([1, 1, 10]) else 1
-  text.add("rate {rng.between(1, 3) * scale}\n")
+  largest = rng.choice([3, 3, 20]) else 3
+  text.add("rate {rng.between(1, largest)}\n")
 
   // The first link leaves the source, and the first few reach each site, so that every site exists.
   links = rng.between(sites, 5 * sites)
@@ -62,7 +62,7 @@ pub fn random_map(seed: u32, has_loops: Bool) -> Text {
       rng.below(to)
     }
 
-    text.add("link l{link} s{from} -> s{to} {rng.between(1, 3) * scale}\n")
+    text.add("link l{link} s{from} -> s{to} {rng.between(1, largest)}\n")
   }
 
   for site in 1..sites {
@@ -81,15 +81,19 @@ pub fn random_network(seed: u32, has_loops: Bool) -> Network {
   map_file.parse(random_map(seed, has_loops))
 }
 
-// The most that can reach a receiver. It tries every way to split the sites in two.
 pub fn plain_capacity(network: Network, receiver: SiteId, case: Case) -> Int {
+  plain_lanes(network, receiver, case, network.rate)
+}
+
+// The most lanes that can reach a receiver. It tries every way to split the sites in two.
+pub fn plain_lanes(network: Network, receiver: SiteId, case: Case, parts: Int) -> Int {
   var least = Int.max_value()
   for near in 0..1 << network.sites.size {
     if not has_bit(near, network.source) or has_bit(near, receiver) { continue }
     var total = 0
     for id, link in network.links {
       if has_bit(near, link.from) and not has_bit(near, link.to) and not case.failed.has(id) {
-        total += link.capacity
+        total += link.capacity * parts / network.rate
       }
     }
 

@@ -21,9 +21,9 @@ pub type Wiring {
   lane_limits: List<Size>,
 }
 
-pub fn Wiring.new(network: Network) -> Wiring {
+pub fn Wiring.new(network: Network, parts: Size) -> Wiring {
   lanes_by_link = List.filled(network.links.size, List<LaneId>())
-  Wiring { lanes: [], lanes_by_link, lane_limits: network.lane_limits() }
+  Wiring { lanes: [], lanes_by_link, lane_limits: network.lane_limits(parts) }
 }
 
 // Returns a track for each path, and no two of them share a lane. Together the paths have to fit
