@@ -32,6 +32,13 @@ expect_exit 0 twin.map
 expect_text out 'lower.1  = x1'
 expect_text out 'x1 = lower.1'
 
+if [ -w /dev/full ]; then
+  code=0
+  "$PROGRAM" twin.map > /dev/full 2> err || code=$?
+  [ "$code" = 4 ]
+  expect_text err 'the output is incomplete'
+fi
+
 echo 'fail upper lower' >> twin.map
 expect_exit 1 twin.map
 expect_text err 'b, fail upper lower: no path leads to it'

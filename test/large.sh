@@ -1,0 +1,60 @@
+#!/bin/sh
+# Runs the built program, $PROGRAM, on maps and a sample that are well beyond a small network's.
+set -e
+
+# Prints a grid of $1 by $1 sites that wraps around, with two-way cables of capacity $3, for rate $2.
+# Every third site is a receiver, and any one cable may be cut.
+grid() {
+  awk -v n="$1" -v rate="$2" -v capacity="$3" '
+    function cable(a, b) {
+      print "link l" a "-" b, "s" a, "->", "s" b, capacity
+      print "link l" b "-" a, "s" b, "->", "s" a, capacity
+      print "fail l" a "-" b, "l" b "-" a
+    }
+    BEGIN {
+      print "source s0"
+      print "rate", rate
+      for (site = 0; site < n * n; site++) {
+        cable(site, site - site % n + (site + 1) % n)
+        cable(site, (site + n) % (n * n))
+        if (site % 3 == 1) print "receiver s" site
+      }
+    }'
+}
+
+# Checks that the file out has $1 cases in which all $2 receivers were exact.
+expect_exact() {
+  exact=$(sed -n '/^Sample of/,$p' out | grep -c " $2/$2 ")
+  [ "$exact" = "$1" ] || { echo "expected $1 exact cases, but got $exact"; exit 1; }
+}
+
+echo "100 sites, 400 links, 33 receivers and 200 failures, with no capacity to spare"
+grid 10 30 10 > grid.map
+"$PROGRAM" grid.map > out
+expect_exact 201 33
+
+echo "the same map gives the same design"
+"$PROGRAM" grid.map | cmp - out
+
+echo "one unit more is refused"
+grid 10 31 10 > over.map
+code=0
+"$PROGRAM" over.map > out 2> err || code=$?
+[ "$code" = 1 ]
+[ ! -s out ]
+grep -qxF '  s1, fail l0-1 l1-0: at most 30, through l0-10 (10), l0-9 (10), l0-90 (10)' err
+
+echo "a stream that has to go in 201 parts"
+{
+  printf 'source a\nrate 201\nreceiver b\nfail one\nfail two\nfail three\n'
+  printf 'link one a -> b 100\nlink two a -> b 101\nlink three a -> b 101\n'
+} > fine.map
+"$PROGRAM" fine.map > out
+grep -q 'parts x1 to x201' out
+expect_exact 4 1
+
+echo "a sample of 100 MB, from a pipe"
+grid 3 30 10 > small.map
+head -c 100000001 /dev/urandom | "$PROGRAM" small.map --sample /dev/stdin > out
+grep -q 'Sample of 100,000,001 bytes' out
+expect_exact 19 3
