@@ -12,3 +12,14 @@
 4. If I ask for more than the links can carry, I'm refused, and the links that I'm shown really are the bottleneck.
 5. I'm never told that capacity is short when it isn't.
 6. The tables that are printed are the design that was checked.
+
+## Other rules
+- A name has letters, digits, `-` and `_`, or any printable character outside ASCII. Case matters. A site exists by being at one end of a link.
+- A rate or a capacity is from 1 to 4,294,967,295.
+- Two sites may be joined by several links. A link can't end where it starts, and the source can't be a receiver. A receiver may also relay.
+- Case 0 is the one with no failure, and the others are numbered in the order of their `fail` lines.
+- If a receiver is short of capacity with nothing failed, only that case is listed for it.
+- The stream goes in the fewest parts for which whole lanes are enough. If no design is found for those, twice as many are tried.
+- A link's load is rounded up to a whole unit. A link that the design doesn't need isn't in the tables.
+- The same map always gives the same design. Without `--sample`, the sample is the same 64 KiB of random bytes.
+- A refusal goes to standard error, and nothing goes to standard output.

@@ -1,3 +1,87 @@
 # cablecut
 
-Designs fixed mixing rules for a small network, so that every receiver survives the listed link failures without rerouting or resending. So far it reads a map, such as those in maps/.
+Designs fixed mixing rules for a small network of one-way links, so that every receiver survives the link failures that you list, without rerouting or resending. Relays follow the same rules whatever has failed. A receiver only switches to another decoding table.
+
+    stet build -o tmp/cablecut
+    tmp/cablecut maps/islands.map
+    tmp/cablecut maps/islands.map --sample README.md    # pushes your own data through
+
+## The map
+There's one statement on each line, in any order, and `#` starts a comment. Give `-` to read the map from standard input. Here a feed reaches an island by three cables of half its rate, and any one may be cut:
+
+    tmp/cablecut - <<END
+    source mainland
+    rate 20
+    receiver skye                      # as many as you like
+    link north mainland -> skye 10     # name, start, end and capacity
+    link south mainland -> skye 10
+    link out   mainland -> reef 10
+    link back  reef     -> skye 10
+    fail north
+    fail south
+    fail out back                      # these are down together
+    END
+
+The rate and the capacities are whole numbers, in any one unit. A two-way cable is two links, which you'd list in the same `fail`. That map prints:
+
+    Rate 20 from mainland to 1 receiver, with 3 listed failures.
+    The stream goes in equal parts x1 to x2. LINK.N is a lane of a link, the size of one part.
+    Multipliers are hex bytes in GF(256) modulo 0x11d, + is XOR, and a failed link gives 0.
+
+    Relay rules, the same in every case
+      relay      load  lane     sends
+      mainland  10/10  north.1  = x1
+                10/10  south.1  = x1 + x2
+                10/10  out.1    = x2
+      reef      10/10  back.1   = out.1
+
+    Decoding at skye
+      cases 0, 3
+        x1 = north.1
+        x2 = north.1 + south.1
+      case 1
+        x1 = south.1 + back.1
+        x2 = back.1
+      case 2
+        x1 = north.1
+        x2 = back.1
+
+    Sample of 65,536 bytes, pushed through each case
+      case  dark lanes  receivers exact  failure
+         0           0              1/1  no failure
+         1           1              1/1  fail north
+         2           1              1/1  fail south
+         3           2              1/1  fail out back
+
+The stream is split into equal parts, and each link into lanes of that size. In each round the source takes one byte of each part, and each lane carries one byte. Here, if `north` is cut, skye works out `x1` from `south` and `back`.
+
+| Exit code | Meaning |
+|-|-|
+| 0 | The design was accepted. |
+| 1 | The demand is beyond capacity. Each receiver and failure that's short is listed, with the bottleneck links. |
+| 2 | The command line or the map has a mistake, or a file can't be read. |
+| 3 | The capacity is there, but no design was found. |
+| 4 | The output couldn't be written. |
+
+There are two reasons for a 3, and the message names the links:
+- **A mixture would feed into itself.** Maps may have loops, and routes are laid again to avoid this, but sometimes it can't be avoided, as in maps/one-way-ring.map. The search can also miss a way that exists.
+- **The 256 byte values ran out.** That takes more than 255 pairs of a receiver and a case on one lane, and on generated meshes it took thousands.
+
+On four cores, a map of 100 sites, 33 receivers and 200 failures takes about 0.1 s, and pushing 1 GB through the six cases of maps/islands.map takes 1.5 s. The sample is held in memory. Tables grow with the square of the number of parts, which is only large if the rate uses the very last unit of unevenly sized links. Links of 100 and 101 need 201 parts for a rate of 201, and 2 for a rate of 200.
+
+## How it works
+Maximum flows find any bottleneck, and the fewest parts (src/capacity.stet). Each receiver gets separate paths for each case (paths), which are laid on shared lanes (wiring, routing). Multipliers are chosen lane by lane, so that each receiver's mixtures stay independent in each case (multipliers). A separate check then accepts the design (check), and vector code pushes the sample through it (drill).
+
+## What's proved, and what's tested
+The search isn't proved. Its answer is **checked on every run**, and the program panics if a check fails. It's **proved** that what passes those checks has these properties (src/promises.stet, and `is_real` in src/capacity.stet):
+- Every receiver decodes every possible stream exactly, with no failure and in each listed one, from a single set of relay rules.
+- A relay or a receiver uses only what has reached it in that round.
+- No link carries more than its capacity.
+- A refusal for capacity names at least one bottleneck. Its links add up to less than the rate, and every working path to that receiver goes through one of them.
+
+The proofs are about the map as it was read, and the design before it's printed. These are **only tested**:
+- Reading the map, and printing. A separate reader installs the printed tables on generated maps, and sends bytes through them.
+- That the multiplication which the proofs use is that of GF(256) modulo 0x11d. Every pair of bytes is tried.
+- That a map with the capacity and no loops is accepted, that every bottleneck is found, and that the parts are the fewest. These are compared with brute force on small generated maps.
+- That a small ring is only refused if it has to be, also by brute force.
+- The vector code that pushes the sample, which is compared with a plain version.
