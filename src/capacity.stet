@@ -112,10 +112,6 @@ fn crossing_links(network: Network, case: Case, is_near: [Bool]) -> List<LinkId>
 
   var links = List<LinkId>()
   for id, link in network.links {
-    invariant every done in 0..id {
-      if crosses(network, case, is_near, done) { links.has(done) }
-    }
-
     (starts_near, ends_near) = (is_near[link.from], is_near[link.to])
     if starts_near and not ends_near and not case.failed.has(id) { links.push(id) }
   }

@@ -36,8 +36,6 @@ fn relays_are_local(network: Network, design: Design) -> Bool {
   claim if result { promises.relays_use_what_arrives(network, design) }
 
   for lane, rule in design.rules {
-    invariant every done in 0..lane { promises.rule_uses_what_arrives(network, design, done) }
-
     site = network.links[rule.link].from
     if not rule.terms.all(term => term.signal < design.parts + lane) { return false }
     if not are_at(network, design, rule.terms, site) { return false }
@@ -52,15 +50,6 @@ fn decoders_are_local(network: Network, design: Design) -> Bool {
 
   if design.decoders.size != network.receivers.size { return false }
   for index, decoder in design.decoders {
-    invariant every done in 0..index {
-      promises.tables_use_what_arrives(
-        network,
-        design,
-        design.decoders[done].tables,
-        network.receivers[done],
-      )
-    }
-
     site = network.receivers[index]
     if decoder.table_for_case.size != network.cases.size { return false }
     if not decoder.table_for_case.all(number => number < decoder.tables.size) { return false }
@@ -91,8 +80,6 @@ fn restores_stream(network: Network, design: Design) -> Bool {
   claim if result { promises.restores_every_stream(network, design) }
 
   for index, case in network.cases {
-    invariant every done in 0..index { restores_every_round(design, done, network.cases[done]) }
-
     if not restores_case(design, index, case) { return false }
   }
 
@@ -105,10 +92,7 @@ fn restores_case(design: Design, index: Size, case: Case) -> Bool {
   claim if result { restores_every_round(design, index, case) }
 
   for part in 0..design.parts {
-    invariant every done in 0..part { restores(design, index, case, unit(design.parts, done)) }
-
     round = List.filled_by(design.parts, other => if other == part { u8(1) } else { 0 })
-    prove round == unit(design.parts, part)
     if not restores_round(design, index, case, round) { return false }
   }
 
@@ -128,8 +112,6 @@ fn restores_round(design: Design, index: Size, case: Case, round: [u8]) -> Bool 
     rows = decoder.table(index).rows
     if rows.size != round.size { return false }
     for part, row in rows {
-      invariant every done in 0..part { mixed(rows[done], signals) == round[done] }
-
       if mix(row, signals) != round[part] { return false }
     }
   }
@@ -142,9 +124,7 @@ fn carry(design: Design, case: Case, round: [u8]) -> List<u8> {
   claim result == carried(design.rules, case, round)
 
   var signals = copy round
-  for lane, rule in design.rules {
-    invariant signals == carried(design.rules[..lane], case, round)
-
+  for rule in design.rules {
     signals.push(if case.failed.has(rule.link) { 0 } else { mix(rule.terms, signals) })
   }
 
@@ -155,11 +135,7 @@ fn mix(terms: [Term], signals: [u8]) -> u8 {
   claim result == mixed(terms, signals)
 
   var sum: u8 = 0
-  for at, term in terms {
-    invariant sum == mixed(terms[..at], signals)
-
-    sum ^= field.times(term.factor, signals[term.signal])
-  }
+  for term in terms { sum ^= field.times(term.factor, signals[term.signal]) }
 
   sum
 }

@@ -29,11 +29,7 @@ fn all_half_products() -> [HalfProducts; 256] {
   claim every factor in 0..256 { are_halves_of(result[factor], u8(factor)) }
 
   var all = [HalfProducts { low: [0; 16], high: [0; 16] }; 256]
-  for factor in 0..256 {
-    invariant every done in 0..factor { are_halves_of(all[done], u8(done)) }
-
-    all[factor] = halves_of(u8(factor))
-  }
+  for factor in 0..256 { all[factor] = halves_of(u8(factor)) }
 
   all
 }
@@ -43,10 +39,6 @@ fn halves_of(factor: u8) -> HalfProducts {
 
   var low = [u8(0); 16], high = [u8(0); 16]
   for half in 0..16 {
-    invariant every done in 0..half {
-      low[done] == multiply(factor, u8(done)) and high[done] == multiply(factor, u8(done * 16))
-    }
-
     low[half] = multiply(factor, u8(half))
     high[half] = multiply(factor, u8(half * 16))
   }
@@ -74,7 +66,6 @@ pub inline fn times(factor: u8, byte: u8) -> u8 {
   claim result == multiply(factor, byte)
 
   prove are_halves_of(half_products[factor], factor)
-  prove u8(Int(byte >> 4) * 16) == (byte >> 4) << 4
   proof multiply_distributes(factor, byte & 15, (byte >> 4) << 4)
   prove (byte & 15) ^ ((byte >> 4) << 4) == byte by bits
   half_products[factor].low[byte & 15] ^ half_products[factor].high[byte >> 4]
@@ -125,7 +116,7 @@ pub proof fn factors_swap(a: u8, b: u8, byte: u8) {
     half = byte >> 1
     factors_swap(a, b, half)
     by_halves(a, byte)
-    by_halves(b, byte)
+    by_halves(b, byte)  // The two sides of the claim are split in the same way.
     commutes(a, b)
     zero_and_one(a)
     zero_and_one(b)

@@ -40,7 +40,6 @@ pub proof fn units_are_enough(design: Design, index: Int, case: Case) {
     if round.size == design.parts { restores(design, index, case, round) }
   } by {
     start_is_restored(design, index, case, round, round.size)
-    prove start_of(round, round.size) == round
   }
 }
 
@@ -54,7 +53,6 @@ proof fn start_is_restored(design: Design, index: Int, case: Case, round: [u8], 
 
   if count == 0 {
     first = unit(design.parts, 0)
-    field.zero_and_one(1)
     sum_is_restored(design, index, case, start_of(round, 0), first, 1, first)
   } else {
     start_is_restored(design, index, case, round, count - 1)
@@ -85,7 +83,6 @@ proof fn sum_is_restored(
   of_y = carried(design.rules, case, y)
   prove every decoder in design.decoders { decodes(rows_for(decoder, index), of_sum, sum) } by {
     rows = rows_for(decoder, index)
-    prove decodes(rows, of_x, x) and decodes(rows, of_y, y)
     prove every part in 0..sum.size { mixed(rows[part], of_sum) == sum[part] } by {
       mixing_is_linear(rows[part], of_sum, of_x, factor, of_y)
     }
@@ -120,7 +117,6 @@ proof fn mixing_is_linear(terms: [Term], sum: [u8], x: [u8], factor: u8, y: [u8]
     mixing_is_linear(earlier, sum, x, factor, y)
     in_x = x.get(term.signal) else 0
     in_y = y.get(term.signal) else 0
-    prove (sum.get(term.signal) else 0) == in_x ^ multiply(factor, in_y)
     field.multiply_distributes(term.factor, in_x, multiply(factor, in_y))
     field.factors_swap(term.factor, factor, in_y)
     field.multiply_distributes(factor, mixed(earlier, y), multiply(term.factor, in_y))
