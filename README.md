@@ -77,7 +77,7 @@ The search isn't proved. Its answer is **checked on every run**, and the program
 - Every receiver decodes every possible stream exactly, with no failure and in each listed one, from a single set of relay rules.
 - A relay or a receiver uses only what has reached it in that round.
 - No link carries more than its capacity.
-- A refusal for capacity names at least one bottleneck. Its links add up to less than the rate, and every working path to that receiver goes through one of them.
+- A refusal for capacity names at least one bottleneck, for a receiver and a case of the map. Its links add up to less than the rate, and every working path to that receiver goes through one of them.
 
 The proofs are about the map as it was read, and the design before it's printed. These are **only tested**:
 - Reading the map, and printing. A separate reader installs the printed tables on generated maps, and sends bytes through them.

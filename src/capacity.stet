@@ -5,9 +5,13 @@ import ./network { Case, LinkId, Network, SiteId }
 // In this case, all that reaches the receiver has to pass through these links, which are too small.
 pub data Bottleneck { receiver: SiteId, case: Case, links: List<LinkId>, capacity: Int }
 
-// The links add up to less than the rate, and there's no way around them.
+// The map asks for this receiver and case, the links add up to less than the rate, and there's no
+// way around them.
 pub spec fn is_real(network: Network, bottleneck: Bottleneck) -> Bool {
-  bottleneck.capacity == bottleneck.links.sum(id => Int(network.links.get(id)?.capacity else 0))
+  network.receivers.has(bottleneck.receiver)
+    and network.cases.has(bottleneck.case)
+    and bottleneck.capacity
+      == bottleneck.links.sum(id => Int(network.links.get(id)?.capacity else 0))
     and bottleneck.capacity < network.rate
     and every path: [LinkId] {
       if leads_to(network, bottleneck.case, path, bottleneck.receiver) {
@@ -90,6 +94,7 @@ fn shortfalls(network: Network, capacities: [u32], demand: Int) -> List<Shortfal
 fn bottleneck_at(network: Network, receiver: SiteId, case: Case, is_near: [Bool]) -> Bottleneck? {
   claim if result is some(bottleneck) { is_real(network, bottleneck) }
 
+  if not network.receivers.has(receiver) or not network.cases.has(case) { return none }
   if not is_near[network.source] or is_near[receiver] { return none }
   links = crossing_links(network, case, is_near)
   capacity = links.sum(id => Int(network.links[id].capacity))

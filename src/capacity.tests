@@ -37,6 +37,9 @@ test "a split that isn't a bottleneck is rejected" {
   expect bottleneck_at(network, 2, case, [true, false, false]) is none
   expect bottleneck_at(network, 2, case, [true, true, true]) is none
   expect bottleneck_at(network, 2, case, [false, true, false]) is none
+
+  // Nobody asked to survive the loss of ab.
+  expect bottleneck_at(network, 2, Case { failed: [0] }, [true, false, false]) is none
 }
 
 test "the largest capacities add up without overflow" {
