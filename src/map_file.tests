@@ -1,3 +1,6 @@
+import random
+import ./sketch { Sketch }
+
 const start = "source a\nrate 1\nreceiver b\nlink ab a -> b 1\n"
 
 fn mistake_in(input: [u8]) -> Text {
@@ -24,6 +27,46 @@ test "statements can come in any order, with comments, tabs, CR LF and a byte-or
   }
 }
 
+// An amount of any number of bits.
+fn random_amount(edit rng: random.Rng) -> Int { rng.between(1, (1 << rng.between(1, 32)) - 1) }
+
+// Any map that's allowed, whether or not it has the capacity. Links and failures may be alike.
+fn random_sketch(edit rng: random.Rng) -> Sketch {
+  all_sites = List.filled_by(rng.between(2, 12), site => "s{site}")
+  var links = List<sketch.Link>(), sites = Set<Text>()
+  for link in 0..rng.between(1, 40) {
+    ends = rng.sample(all_sites, 2)
+    capacity = random_amount(edit rng)
+    links.push(sketch.Link { name: "l{link}", from: ends[0], to: ends[1], capacity })
+    sites.extend(ends)
+  }
+
+  var failures = List<List<Text>>()
+  for _ in 0..rng.below(20) {
+    failures.push(rng.sample(links.map(link => link.name), rng.between(1, min(links.size, 9))))
+  }
+
+  chosen = rng.sample(sites.keys(), rng.between(2, sites.size))
+  Sketch {
+    source: chosen[0],
+    rate: random_amount(edit rng),
+    receivers: chosen[1..],
+    links,
+    failures,
+  }
+}
+
+test "every link, capacity, receiver and failure is read as it was written" (seed: u32) {
+  var rng = random.new(seed)
+  written = random_sketch(edit rng).renamed(edit rng)
+  network = parse(written.write(edit rng))
+  expect Sketch.of(network) == written
+  expect network.cases[0].failed == []
+
+  // Otherwise links that meet on the map might not meet in the network.
+  expect Set.of(network.sites).size == network.sites.size
+}
+
 fn mistake_after_start(line: Str) -> Text { mistake_in("{start}{line}") }
 
 test mistake_after_start {
@@ -38,6 +81,13 @@ test mistake_after_start {
   "link a.1 a -> b 1"      => "5: a name can have only letters, digits, - and _"
   "link x a -> \u{202e} 1" => "5: a name can have only letters, digits, - and _"
   "link ba b a 1"          => "5: expected link NAME SITE -> SITE AMOUNT"
+  "link ba b -> a 1 2"     => "5: expected link NAME SITE -> SITE AMOUNT"
+  "link ba b <- a 1"       => "5: expected link NAME SITE -> SITE AMOUNT"
+  "source a b"             => "5: expected source SITE"
+  "rate 1 000"             => "5: expected rate AMOUNT"
+  "receiver"               => "5: expected receiver SITE..."
+  "receiver B"             => "5: B isn't at either end of any link"
+  "fail ab ba"             => "5: ba isn't the name of a link"
   "fail"                   => "5: expected fail LINK..."
   "fail ba"                => "5: ba isn't the name of a link"
   "fail ab ab"             => "5: ab is listed twice"
