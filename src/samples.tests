@@ -46,6 +46,7 @@ pub fn terms(pairs: [(u8, Size)]) -> List<Term> {
 }
 
 // Returns the text of a map of up to 7 sites. Without loops, every link leads to a later site.
+// With them, a link may even lead back to the source.
 pub fn random_map(seed: u32, has_loops: Bool) -> Text {
   var rng = random.new(seed), text = "source s0\n"
   sites = rng.between(2, 7)
@@ -54,16 +55,22 @@ pub fn random_map(seed: u32, has_loops: Bool) -> Text {
 
   // The first link leaves the source, and the first few reach each site, so that every site exists.
   links = rng.between(sites, 5 * sites)
+  first_end = if has_loops { 0 } else { 1 }
+  var lines = List<Text>()
   for link in 0..links {
-    to = if link < sites - 1 { link + 1 } else { 1 + rng.below(sites - 1) }
+    to = if link < sites - 1 { link + 1 } else { rng.between(first_end, sites - 1) }
     from = if has_loops and link > 0 {
       (to + 1 + rng.below(sites - 1)) % sites
     } else {
       rng.below(to)
     }
 
-    text.add("link l{link} s{from} -> s{to} {rng.between(1, largest)}\n")
+    lines.push("link l{link} s{from} -> s{to} {rng.between(1, largest)}\n")
   }
+
+  // Sites are numbered as they're met, so without this the source would always be site 0.
+  rng.shuffle(edit lines)
+  text.add(lines.join(""))
 
   for site in 1..sites {
     if site == sites - 1 or rng.chance(0.3) { text.add("receiver s{site}\n") }
