@@ -1,56 +1,144 @@
 // Does what the engineers would: installs the printed tables on the map, cuts links, and sends
-// bytes. It reads only the printed text, and shares no arithmetic or checking with the program.
-import ./network { Case, Network }
+// bytes. It reads every line that's printed, knows the map only by its names, and shares no
+// arithmetic or checking with the program.
+import random
+import ./sketch { Sketch }
 
 // Such as `deep.1 = point-r.1 + 02*cape-r.1`, at the site `rock`.
 data Equation { site: Text, name: Text, terms: List<(Int, Text)> }
 
+// A row of the last table, which alone says what failure a case's number stands for.
+data CaseRow { number: Int, dark_lanes: Int, exact: Text, failed: List<Text> }
+
 data Printed {
+  summary: Text = "",
   parts: Int = 0,
   relays: List<Equation> = [],
+  loads: Map<Text, Text> = Map(),                      // by link, such as "7/10"
   decoding: Map<(Text, Int), List<Equation>> = Map(),  // by receiver and case
+  cases: List<CaseRow> = [],
 }
 
-// `bytes` has to have at least one byte for each part.
-pub fn expect_tables_work(network: Network, output: Str, bytes: [u8]) {
+pub fn expect_tables_work(map: Sketch, output: Str, edit rng: random.Rng) {
   printed = read_tables(output)
-  for link in network.links {
-    lanes = printed.relays.count(rule => link_of(rule.name) == link.name)
-    expect lanes * network.rate <= link.capacity * printed.parts
-  }
+  expect_summary(map, printed.summary)
+  expect_loads(map, printed)
 
-  round = List.filled_by(printed.parts, part => ("x{part + 1}", Int(bytes[part])))
-  for number, case in network.cases {
-    known = deliver(network, printed.relays, case, round)
-    for receiver in network.receivers {
-      rows = printed.decoding.get((network.sites[receiver], number)) else panic("no table")
+  failures = [List<Text>()] + map.failures
+  expect printed.cases.map(case => case.failed) == failures
+  expect printed.cases.map(case => case.number) == List.filled_by(failures.size, number => number)
+  expect printed.decoding.size == map.receivers.size * failures.size
+
+  round = List.filled_by(printed.parts, part => ("x{part + 1}", rng.below(256)))
+  for case in printed.cases {
+    expect case.dark_lanes == printed.relays.count(rule => case.failed.has(link_of(rule.name)))
+    expect case.exact == "{map.receivers.size}/{map.receivers.size}"
+
+    known = deliver(map, printed.relays, case.failed, round)
+    for receiver in map.receivers {
+      rows = printed.decoding[(receiver, case.number)]
       expect rows.map(row => (row.name, evaluate(row, known) else -1)) == round
     }
   }
 }
 
+fn expect_summary(map: Sketch, summary: Str) {
+  ["Rate", rate, "from", source, "to", receivers, _, "with", failures, "listed", _] =
+    summary.words().list()[..] else panic("{summary}")
+  expect (number(rate), source) == (map.rate, map.source)
+  expect (number(receivers), number(failures)) == (map.receivers.size, map.failures.size)
+}
+
+// A load is the least whole amount that holds the link's lanes. A link with none isn't listed.
+fn expect_loads(map: Sketch, printed: Printed) {
+  for link in map.links {
+    lanes = printed.relays.count(rule => link_of(rule.name) == link.name)
+    expect printed.loads.has(link.name) == (lanes > 0)
+    shown = printed.loads.get(link.name) else continue
+    [load, capacity] = shown.split('/').map(word => number(word))[..] else panic("{shown}")
+    expect load <= capacity and capacity == link.capacity
+    expect (load - 1) * printed.parts < lanes * map.rate <= load * printed.parts
+  }
+}
+
+// A blank line separates the sections: the summary, the relays, each receiver, and the cases.
 fn read_tables(output: Str) -> Printed {
-  var printed = Printed {}, site = "", cases = List<Int>()
-  for line in output.lines() {
+  sections = output.split_text("\n\n").map(section => section.lines())
+  var printed = Printed {}
+  printed.read_summary(sections[0])
+  printed.read_relays(sections[1])
+  for lines in sections[2..sections.size - 1] { printed.read_decoding(lines) }
+  printed.read_cases(sections[sections.size - 1])
+  printed
+}
+
+fn Printed.read_summary(edit self, lines: [Str]) {
+  expect lines.size == 3 and lines[2].contains("GF(256) modulo 0x11d")
+  @summary = lines[0]
+  @parts = match lines[1].cut('.').0.words().list()[..] {
+    ["The", "stream", "goes", "in", "one", "part,", "x1"] => 1
+    ["The", "stream", "goes", "in", "equal", "parts", "x1", "to", last] => number(last[1..])
+    else => panic("{lines[1]}")
+  }
+}
+
+// A relay is named on its first row, and a load is on the first row of its link.
+fn Printed.read_relays(edit self, lines: [Str]) {
+  expect lines[0] == "Relay rules, the same in every case"
+  expect lines[1].words().list() == ["relay", "load", "lane", "sends"]
+
+  var site = ""
+  for line in lines[2..] {
+    (left, some(sum)) = line.cut('=') else panic("{line}")
+    var words = left.words().list()
+    lane = words.pop() else panic("{line}")
+    if words.pop() is some(load) {
+      expect not @loads.has(link_of(lane))
+      @loads[link_of(lane)] = load
+    }
+
+    if words.pop() is some(relay) { site = relay }
+    expect words.is_empty() and not @relays.any(rule => rule.name == lane)
+    @relays.push(equation(site, lane, sum))
+  }
+}
+
+fn Printed.read_decoding(edit self, lines: [Str]) {
+  site = lines[0].strip_prefix("Decoding at ") else panic("{lines[0]}")
+  var cases = List<Int>()
+  for line in lines[1..] {
     (left, right) = line.cut('=')
-    match (left.words().list()[..], right) {
-      (["The", "stream", "goes", "in", "one", ..], _) => printed.parts = 1
-      (["The", "stream", _, _, _, _, "x1", "to", last, ..], _) => printed.parts = number(last[1..])
-      (["Decoding", "at", receiver], _) => site = receiver
-      (["Sample", "of", ..], none) => break
-      (["case" | "cases", ..], none) => cases = left.words().list()[1..].flat_map(run => range(run))
-      ([part], some(sum)) if not part.contains(".") => for case in cases {
-        printed.decoding.get_or_insert((site, case), []).push(equation(site, part, sum))
+    words = left.words().list()
+    match (words[..], right) {
+      (["case" | "cases", _, ..], none) => cases = words[1..].flat_map(run => range(run))
+      ([part], some(sum)) => for case in cases {
+        @decoding.get_or_insert((site, case), []).push(equation(site, part, sum))
       }
-      (words, some(sum)) => {
-        if words.size == 3 { site = words[0] }
-        printed.relays.push(equation(site, words[words.size - 1], sum))
-      }
-      else => {}
+      else => panic("{line}")
     }
   }
+}
 
-  printed
+fn Printed.read_cases(edit self, lines: [Str]) {
+  expect lines[0].starts_with("Sample of ")
+  expect lines[1].words().list().join(" ") == "case dark lanes receivers exact failure"
+  for line in lines[2..] {
+    words = line.words().list()
+    @cases.push(CaseRow {
+      number: number(words[0]),
+      dark_lanes: number(words[1]),
+      exact: words[2],
+      failed: failed_links(words[3..]),
+    })
+  }
+}
+
+fn failed_links(words: [Str]) -> List<Text> {
+  match words {
+    ["no", "failure"] => []
+    ["fail", _, ..] => words[1..].map(link => "{link}")
+    else => panic("{words.join(" ")}")
+  }
 }
 
 fn number(word: Str) -> Int {
@@ -78,24 +166,19 @@ fn link_of(lane: Str) -> Str { lane.cut('.').0 }
 
 // Each relay sends a lane once its inputs have arrived. This returns the bytes that each site has.
 fn deliver(
-  network: Network,
+  map: Sketch,
   relays: [Equation],
-  case: Case,
+  failed: [Text],
   round: [(Text, Int)],
 ) -> Map<(Text, Text), Int> {
-  source = network.sites[network.source]
-  var known = Map.of(round, ((part, byte)) => ((source, part), byte))
+  var known = Map.of(round, ((part, byte)) => ((map.source, part), byte))
   while known.size < round.size + relays.size {
     size_before = known.size
     for rule in relays {
-      id = network.links.find_where(link => link.name == link_of(rule.name)) else panic("no link")
-      expect network.sites[network.links[id].from] == rule.site
+      link = map.links.first_where(link => link.name == link_of(rule.name)) else panic("no link")
+      expect link.from == rule.site
       byte = evaluate(rule, known) else continue
-      known[(network.sites[network.links[id].to], rule.name)] = if case.failed.has(id) {
-        0
-      } else {
-        byte
-      }
+      known[(link.to, rule.name)] = if failed.has(link.name) { 0 } else { byte }
     }
 
     expect known.size > size_before

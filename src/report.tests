@@ -3,6 +3,7 @@ import ./installer
 import ./map_file
 import ./multipliers { Crowded }
 import ./samples { triple, triple_design }
+import ./sketch { Sketch }
 
 test ranges {
   [0]                => "0"
@@ -39,7 +40,9 @@ test "the tables of a design that was worked by hand" {
 fn expect_printed_tables_work(network: Network, seed: u32) {
   var rng = random.new(seed)
   design = planner.plan(network)
-  installer.expect_tables_work(network, tables(network, design), rng.bytes(design.parts))
+  outcomes = drill.run(network, design, [])
+  output = "{tables(network, design)}\n{drill_table(network, 0, outcomes)}"
+  installer.expect_tables_work(Sketch.of(network), output, edit rng)
 }
 
 test "the printed tables restore the stream on the sample maps" (seed: u32) {
@@ -51,6 +54,23 @@ test "the printed tables restore the stream on the sample maps" (seed: u32) {
 test "the printed tables restore the stream on generated maps" (seed: u32, has_loops: Bool) {
   network = samples.within_capacity(samples.random_network(seed, has_loops))
   expect_printed_tables_work(network, seed)
+}
+
+test "the last table counts a receiver that went wrong" {
+  outcomes: List<drill.Outcome> = [
+    drill.Outcome { dark_lanes: 0, wrong_receivers: [] },
+    drill.Outcome { dark_lanes: 1, wrong_receivers: [0] },
+    drill.Outcome { dark_lanes: 1, wrong_receivers: [] },
+  ]
+
+  expect drill_table(triple(), 1, outcomes) == """
+    Sample of 1 byte, pushed through each case
+      case  dark lanes  receivers exact  failure
+         0           0              1/1  no failure
+         1           1              0/1  fail one
+         2           1              1/1  fail two
+
+    """
 }
 
 test "running out of multipliers isn't blamed on capacity" {
