@@ -133,7 +133,7 @@ fn Printed.read_cases(edit self, lines: [Str]) {
   }
 }
 
-fn failed_links(words: [Str]) -> List<Text> {
+pub fn failed_links(words: [Str]) -> List<Text> {
   match words {
     ["no", "failure"] => []
     ["fail", _, ..] => words[1..].map(link => "{link}")

@@ -1,6 +1,9 @@
 // These tests run the real main on a simulated machine.
+import random
 import server/scenarios { CommandResult, run_command, start_command, write_file }
+import ./installer
 import ./samples { butterfly_text, islands_text, ring_text }
+import ./sketch { Sketch }
 
 fn with_tool(scene: fn()) {
   scenarios.run(main, autostart: false, () => {
@@ -69,6 +72,60 @@ test "a demand beyond capacity exits with 1, and names the bottleneck links" wit
     expect run_command("-", input: butterfly_text.replace("rate 2", "rate 3")).stderr
       .contains("west, no failure: at most 2, through hub-north (1), hub-south (1)\n")
   })
+}
+
+// The least that any receiver can be sent in any case.
+fn highest_rate(network: Network) -> Int {
+  capacities = network.receivers.flat_map(receiver => {
+    network.cases.map(case => samples.plain_capacity(network, receiver, case))
+  })
+
+  capacities.min() else panic("a map has a receiver")
+}
+
+test "a generated map is served at its highest rate, and refused at one more" (seed: u32)
+    with scenarios {
+  var rng = random.new(seed)
+  network = samples.random_network(seed, false)
+  map = Sketch.of(network).renamed(edit rng)
+  rate = highest_rate(network)
+  with_tool(() => {
+    if rate > 0 {
+      full = Sketch { ..map, rate }
+      accepted = run_command("-", input: full.write(edit rng))
+      expect accepted.exit_code == 0 and accepted.stderr == ""
+      installer.expect_tables_work(full, accepted.stdout, edit rng)
+    }
+
+    over = Sketch { ..map, rate: rate + 1 }
+    refused = run_command("-", input: over.write(edit rng))
+    expect refused.exit_code == 1 and refused.stdout == ""
+    lines = refused.stderr.lines()
+    expect lines.size > 1 and lines[0] == "cablecut: refused: the links can't carry rate {rate + 1}"
+    for line in lines[1..] { expect_bottleneck(over, line) }
+  })
+}
+
+// Checks a line such as "skye, fail north: at most 10, through middle (4), south (6)".
+fn expect_bottleneck(map: Sketch, line: Str) {
+  (who, some(reason)) = line.trim().cut_text(": ") else panic("{line}")
+  (receiver, some(case)) = who.cut_text(", ") else panic("{line}")
+  failed = installer.failed_links(case.words().list())
+  expect map.receivers.has(receiver) and (failed.is_empty() or map.failures.has(failed))
+
+  var named = List<sketch.Link>()
+  if reason != "no path leads to it" {
+    (limit, some(links)) = reason.cut_text(", through ") else panic("{line}")
+    for shown in links.split_text(", ") {
+      link = map.links.first_where(link => shown == "{link.name} ({link.capacity})")
+      named.push(link else panic("{line}"))
+    }
+
+    total = named.sum(link => link.capacity)
+    expect limit == "at most {total}" and total < map.rate
+  }
+
+  expect not map.reaches(receiver, failed + named.map(link => link.name))
 }
 
 test "a loop that can't be avoided exits with 3, and names its links" with scenarios {

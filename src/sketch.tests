@@ -1,5 +1,6 @@
 // A map as its author thinks of it: all by name, with none of the program's numbering. A test that
 // starts from a sketch doesn't have to trust the way that the program read the map.
+import graph
 import random
 import ./network { Network }
 
@@ -27,6 +28,15 @@ pub fn Sketch.of(network: Network) -> Sketch {
     }),
     failures: network.cases[1..].map(case => case.failed.map(id => network.links[id].name)),
   }
+}
+
+// Whether any path leads from the source to the site without using the closed links.
+pub fn Sketch.reaches(self, site: Str, closed: [Text]) -> Bool {
+  reached = graph.reachable([@source], from => {
+    @links.filter(link => link.from == from and not closed.has(link.name)).map(link => link.to)
+  })
+
+  reached.has(site)
 }
 
 // Names that are easy to mix up with each other, with a keyword, or with a word of the tables.
