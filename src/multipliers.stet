@@ -90,6 +90,8 @@ fn terms_of(factors: [u8], signals: [Signal]) -> List<Term> {
 // value of that factor. So with fewer than 256 conditions the first try can't fail. It takes the
 // smallest values, since a 0 drops a term and a 1 needs no multiplying. Later tries are random.
 fn solve(conditions: [List<u8>], count: Size, edit rng: random.Rng) -> List<u8>? {
+  require conditions.all(weights => weights.size == count)
+
   var order = List.filled_by(count, index => index), starts = List.filled(count, u8(0))
   for _ in 0..tries_per_lane {
     if solve_in_order(conditions, order, starts) is some(factors) { return factors }
@@ -102,7 +104,7 @@ fn solve(conditions: [List<u8>], count: Size, edit rng: random.Rng) -> List<u8>?
 
 // Gives each factor in turn the first value, counting from its start, that isn't ruled out.
 fn solve_in_order(conditions: [List<u8>], order: [Int], starts: [u8]) -> List<u8>? {
-  require starts.size == order.size, conditions.all(weights => weights.size == order.size)
+  proved require starts.size == order.size, conditions.all(weights => weights.size == order.size)
 
   settled_by = conditions.map(weights => order.last_where(index => weights[index] != 0))
   var factors = List.filled(order.size, u8(0)), sums = List.filled(conditions.size, u8(0))

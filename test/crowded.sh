@@ -1,0 +1,39 @@
+#!/bin/sh
+# Takes the built program, $PROGRAM, from a map to the refusal for running out of byte values.
+# That needs thousands of cases, which is too slow for the unoptimized tests.
+set -e
+
+# Prints a map of $1 parallel links of capacity 1, for rate $2. Any $2 of them may be all that's left.
+parallel_links() {
+  awk -v links="$1" -v rate="$2" '
+    function failures(line, first, count,    link) {
+      if (count == 0) { print line; return }
+      for (link = first; link < links; link++) failures(line " l" link, link + 1, count - 1)
+    }
+    BEGIN {
+      print "source a"
+      print "receiver b"
+      print "rate", rate
+      for (link = 0; link < links; link++) print "link l" link, "a -> b 1"
+      failures("fail", 0, links - rate)
+    }'
+}
+
+echo "any 7 of 14 links are enough, though 1,716 failures share each lane"
+parallel_links 14 7 > roomy.map
+"$PROGRAM" roomy.map > out
+[ "$(sed -n '/^Sample of/,$p' out | grep -c ' 1/1 ')" = 3433 ]
+
+# A link works in 6,435 of the 12,870 failures. A Reed-Solomon code would serve this map, so if the
+# search ever finds a design for it, give this test more links.
+echo "any 8 of 16 links are refused, and capacity isn't blamed"
+parallel_links 16 8 > crowded.map
+code=0
+"$PROGRAM" crowded.map > out 2> err || code=$?
+[ "$code" = 3 ] || { echo "expected exit code 3, but got $code"; exit 1; }
+[ ! -s out ]
+diff - err <<END
+cablecut: no design found: the capacity is there, but no byte multipliers were found
+  for l14, where 6435 pairs of a receiver and a case share a lane
+  Fewer receivers or failures, or another link beside it, may help.
+END
