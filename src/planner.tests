@@ -1,3 +1,4 @@
+import random
 import ./map_file
 import ./samples { terms }
 
@@ -5,6 +6,58 @@ test "a map without loops is accepted exactly when it has the capacity" (seed: u
   network = samples.random_network(seed, false)
   if not samples.has_capacity(network) { expect plan(network) fails :over_capacity(_) }
   expect plan(samples.within_capacity(network)) succeeds
+}
+
+// A two-way cable between two numbered sites, with this capacity in each direction.
+data Cable { ends: (Int, Int), capacity: Int }
+
+// The source is site 0, and any one cable may be cut.
+fn cable_map(rate: Int, receivers: [Int], cables: [Cable]) -> Network {
+  var text = "source s0\nrate {rate}\n"
+  for site in receivers { text.add("receiver s{site}\n") }
+  for id, cable in cables {
+    if cable.capacity == 0 { continue }
+    (a, b) = cable.ends
+    text.add("link out{id} s{a} -> s{b} {cable.capacity}\n")
+    text.add("link back{id} s{b} -> s{a} {cable.capacity}\n")
+    text.add("fail out{id} back{id}\n")
+  }
+
+  map_file.parse(text)
+}
+
+// Starts from a ring that can carry the rate, and cables between nearby sites. Then it takes away
+// all the capacity that can be spared, since it's on tight maps that routes are forced into loops.
+fn random_cable_map(seed: u32) -> Network {
+  var rng = random.new(seed), cables = List<Cable>()
+  (sites, rate) = (rng.between(3, 30), rng.between(1, 5))
+  for site in 0..sites {
+    cables.push(Cable { ends: (site, (site + 1) % sites), capacity: rate })
+  }
+
+  for _ in 0..rng.below(2 * sites) {
+    from = rng.below(sites)
+    to = (from + rng.between(1, min(5, sites - 1))) % sites
+    cables.push(Cable { ends: (from, to), capacity: rng.between(1, rate) })
+  }
+
+  rng.shuffle(edit cables)
+  others = List.filled_by(sites - 1, site => site + 1)
+  receivers = rng.sample(others, rng.between(sites / 2, sites - 1))
+  for id in 0..cables.size {
+    while cables[id].capacity > 0 {
+      cables[id].capacity -= 1
+      if capacity.bottlenecks(cable_map(rate, receivers, cables)).is_empty() { continue }
+      cables[id].capacity += 1
+      break
+    }
+  }
+
+  cable_map(rate, receivers, cables)
+}
+
+test "a map of two-way cables, of which any one may be cut, is accepted" (seed: u32) {
+  expect plan(random_cable_map(seed)) succeeds
 }
 
 // The source has `count` relays, and every two of them feed a receiver of their own.
