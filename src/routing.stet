@@ -21,6 +21,9 @@ data Turn { from: LaneId, to: LaneId }
 
 // The network has to have the lanes for this many parts. It fails with the Loop that it met most
 // often, if it can't keep every mixture from feeding into itself.
+//
+// `max_retries` is for the loops through any one link, so that a hard part of the map doesn't use
+// up the tries that another part needs.
 pub fn route_all(network: Network, parts: Size, max_retries: u16 = 10_000) -> Routing {
   var routing = Routing { parts, wiring: Wiring(network, parts), routes: [] }
   var finder = Finder(network, parts)
@@ -29,12 +32,16 @@ pub fn route_all(network: Network, parts: Size, max_retries: u16 = 10_000) -> Ro
     for receiver in network.receivers { waiting.push_back((receiver, index)) }
   }
 
-  var blame = Map<(LinkId, LinkId), Int>(), loops = Map<Loop, Int>(), retries = 0
+  var blame = Map<(LinkId, LinkId), Int>(), loops = Map<Loop, Int>()
+  var retries = List.filled(network.links.size, 0)
   while waiting.pop_front() is some((receiver, index)) {
     routing.add_route(receiver, network.cases[index], edit finder) catch cycle {
-      loops.increment(routing.loop_of(cycle))
-      retries += 1
-      if retries > max_retries { fail most_frequent(loops) }
+      met = routing.loop_of(cycle)
+      loops.increment(met)
+      for link in Set.of(met.links) {
+        retries[link] += 1
+        if retries[link] > max_retries { fail most_frequent(loops, link) }
+      }
 
       turn = routing.turn_to_give_up(cycle, blame)
       (from, to) = routing.links_of(turn)
@@ -105,6 +112,7 @@ fn Routing.loop_of(self, cycle: Cycle) -> Loop {
   Loop { links: links[start..] + links[..start] }
 }
 
-fn most_frequent(loops: Map<Loop, Int>) -> Loop {
-  loops.entry_list().max_by(entry => entry.value)?.key else panic("a loop has been met")
+fn most_frequent(loops: Map<Loop, Int>, through: LinkId) -> Loop {
+  candidates = loops.entry_list().filter(entry => entry.key.links.has(through))
+  candidates.max_by(entry => entry.value)?.key else panic("a loop has been met there")
 }

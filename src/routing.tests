@@ -111,3 +111,40 @@ test "a turn that would close a loop is given up for a longer way" {
   expect route_all(network, 1, max_retries: 0) fails Loop { .. }
   expect_routed(network, route_all(network, 1))
 }
+
+// A ring like the one in one-way-ring.map. The link from a to b has a bypass of this many links.
+fn ring_with_bypass(name: Str, bypass: Int) -> Text {
+  var text = "link {name}-to-a hub -> {name}a 1\nlink {name}-to-c hub -> {name}c 1\n"
+  text.add("fail {name}-to-a\nfail {name}-to-c\n")
+  for (from, to) in [("a", "b"), ("b", "c"), ("c", "d"), ("d", "a")] {
+    text.add("link {name}-{from}{to} {name}{from} -> {name}{to} 1\nreceiver {name}{from}\n")
+  }
+
+  for step in 0..bypass {
+    from = if step == 0 { "a" } else { "{step}" }
+    to = if step == bypass - 1 { "b" } else { "{step + 1}" }
+    text.add("link {name}-long{step} {name}{from} -> {name}{to} 1\n")
+  }
+
+  text
+}
+
+fn hub_with(rings: [Text]) -> Network { map_file.parse("source hub\nrate 1\n{rings.join("")}") }
+
+test "separate parts of a map don't use up each other's retries" {
+  rings = List.filled_by(5, ring => ring_with_bypass("r{ring}", 9))
+  expect route_all(hub_with(rings[..1]), 1, max_retries: 9) fails Loop { .. }
+  expect_routed(hub_with(rings[..1]), route_all(hub_with(rings[..1]), 1, max_retries: 10))
+  expect_routed(hub_with(rings), route_all(hub_with(rings), 1, max_retries: 10))
+}
+
+test "the loop that's named is in the part of the map that has no wiring" {
+  network = hub_with([ring_with_bypass("open", 9), ring_with_bypass("shut", 0)])
+  _ = route_all(network, 1, max_retries: 10) catch found {
+    expect found.links.map(link => network.links[link].name)
+      == ["shut-ab", "shut-bc", "shut-cd", "shut-da"]
+    return
+  }
+
+  panic("a ring with no bypass has no wiring")
+}
