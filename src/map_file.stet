@@ -6,6 +6,7 @@
 //   link NAME SITE -> SITE AMOUNT
 //   fail LINK...
 import ./network { Amount, Case, Link, LinkId, Network, SiteId }
+import ./wording { Line, Word, statements }
 
 // `line` is none if the mistake is that a statement is missing.
 pub data Mistake { line: Int?, message: Text }
@@ -22,19 +23,36 @@ type Draft {
   receivers: List<Mention> = [],
   failures: List<List<Mention>> = [],
 }
+  // Sites are numbered in the order in which they were added, and `link_ids` indexes the links.
+  claim every at, entry in @sites.entry_list() { entry.value == at }
+  claim every name, id in @link_ids { id < @links.size and @links[id].name == name }
+  claim every id, link in @links { @link_ids.get(link.name) == id }
 
 pub fn parse(input: [u8]) -> Network {
+  claim if succeeds { wording.says(wording.lines_of(input), result) }
+
+  spec lines = wording.lines_of(input)
+  body = input.strip_prefix("\u{feff}") else input
   var draft = Draft {}, line = 0
-  for bytes in (input.strip_prefix("\u{feff}") else input).split('\n') {
+  for bytes in body.split('\n') {
+    invariant 0 <= line <= lines.size and _rest.remaining() == body.parts('\n')[line..]
+    invariant draft.holds(lines[..line])
+
     line += 1
     text = bytes.cut('#').0.utf8() else fail Mistake { line, message: "this line isn't UTF-8" }
     draft.add_statement(line, text.words().list())
   }
 
+  prove lines[..line] == lines
+  prove draft.holds(lines)
   draft.finish()
 }
 
 fn Draft.add_statement(edit self, line: Int, words: [Str]) {
+  claim every lines: [Line] {
+    if succeeds and (old self).holds(lines) { @holds(lines + [words.map(word => word.bytes)]) }
+  }
+
   match words {
     [] => {}
     ["source", site] => {
@@ -85,12 +103,21 @@ fn Draft.add_link(edit self, line: Int, take link: Link) {
 }
 
 fn Draft.finish(self) -> Network {
+  claim every lines: [Line] {
+    if succeeds and @holds(lines) { wording.says(lines, result) }
+  }
+
   source = @find_site(@source else fail missing("source"))
   rate = @rate else fail missing("rate")
   if @receivers.is_empty() { fail missing("receiver") }
 
   var receivers = List<SiteId>()
-  for receiver in @receivers {
+  for done, receiver in @receivers {
+    invariant receivers.size == done
+    invariant every at in 0..done {
+      wording.names_site(@receivers[at].name.bytes, @sites.keys(), receivers[at])
+    }
+
     site = @find_site(receiver)
     if site == source {
       fail receiver.mistake("is the source, so it can't be a receiver")
@@ -101,15 +128,25 @@ fn Draft.finish(self) -> Network {
   }
 
   var cases: List<Case> = [Case { failed: [] }]
-  for failure in @failures { cases.push(@find_case(failure)) }
+  for done, failure in @failures {
+    invariant cases.size == done + 1 and cases[0].failed.size == 0
+    invariant every at in 0..done { is_case_of(@failures[at], @links, cases[at + 1]) }
+
+    cases.push(@find_case(failure))
+  }
+
   Network { sites: @sites.keys(), links: @links, source, rate, receivers, cases }
 }
 
 fn Draft.find_site(self, site: Mention) -> SiteId {
+  claim if succeeds { wording.names_site(site.name.bytes, @sites.keys(), result) }
+
   @sites.get(site.name) else fail site.mistake("isn't at either end of any link")
 }
 
 fn Draft.find_case(self, failure: [Mention]) -> Case {
+  claim if succeeds { is_case_of(failure, @links, result) }
+
   var failed = List<LinkId>()
   for link in failure {
     id = @link_ids.get(link.name) else fail link.mistake("isn't the name of a link")
@@ -143,4 +180,40 @@ fn is_name_char(c: Char) -> Bool {
 fn amount(line: Int, word: Str) -> Amount {
   if word.parse_digits(10) is some(number) and Amount.of(number) is some(checked) { return checked }
   fail Mistake { line, message: "an amount has to be a whole number from 1 to 4294967295" }
+}
+
+// The rest of this file is for the proof that a map is read as it was written. None of it runs.
+
+// The draft has all that these lines say, and nothing else.
+spec fn Draft.holds(self, lines: [Line]) -> Bool {
+  wording.has_only_statements(lines)
+    and holds_source(statements(lines, "source"), @source)
+    and holds_rate(statements(lines, "rate"), @rate)
+    and wording.says_links(statements(lines, "link"), @sites.keys(), @links)
+    and are_mentions(statements(lines, "receiver").flat_map(words => words), @receivers)
+    and holds_failures(statements(lines, "fail"), @failures)
+}
+
+spec fn holds_source(found: [Line], source: Mention?) -> Bool {
+  site = source else return found.size == 0
+  found.size == 1 and found[0].size == 1 and found[0][0] == site.name.bytes
+}
+
+spec fn holds_rate(found: [Line], rate: Amount?) -> Bool {
+  if rate is some(amount) { wording.says_rate(found, amount) } else { found.size == 0 }
+}
+
+spec fn holds_failures(found: [Line], failures: [List<Mention>]) -> Bool {
+  failures.size == found.size
+    and every at in 0..found.size { are_mentions(found[at], failures[at]) }
+}
+
+spec fn are_mentions(names: [Word], mentions: [Mention]) -> Bool {
+  mentions.size == names.size and every at in 0..names.size { mentions[at].name.bytes == names[at] }
+}
+
+spec fn is_case_of(failure: [Mention], links: [Link], case: Case) -> Bool {
+  case.failed.size == failure.size and every at in 0..failure.size {
+    case.failed[at] < links.size and links[case.failed[at]].name == failure[at].name
+  }
 }
