@@ -7,6 +7,7 @@ import ./map_file
 import ./network { Network }
 import ./planner
 import ./report
+import ./wording
 
 // Designs fixed mixing rules with which every receiver survives the link failures that MAP lists.
 data Options {
@@ -28,7 +29,14 @@ table Outcome   | exit_code: u8 {
 // Why the command stopped early. The message may have several lines.
 data Stop { outcome: Outcome, message: Text }
 
+// Only `print` writes to standard output, apart from the help text.
+claim never uses Stdout except [print, cli.read, cli.report]
+
 fn read_map(file: cli.FileOrDash) -> Network {
+  claim if succeeds {
+    any io.Reader.read_all returned input { wording.says(wording.lines_of(input), result) }
+  }
+
   input = io.reader_or_stdin(file.path()).read_all() catch e {
     fail Stop { outcome: :bad_input, message: "{e}" }
   }
@@ -51,12 +59,32 @@ fn read_sample(file: cli.File?) -> List<u8> {
 }
 
 fn print(text: Str) {
+  claim if succeeds { io.printed() == text.bytes }
+
   io.with_stdout(add => add(text)) catch e {
     fail Stop { outcome: :lost_output, message: "the output is incomplete: {e}" }
   }
 }
 
 fn run(options: Options) {
+  // The plan is for the map that was read, and the tables are for that map and that plan's design.
+  claim before planner.plan(planned) {
+    any read_map returned network { network == planned }
+  }
+
+  claim before report.tables(network, design) { planner.plan(network) returned design }
+  claim before report.drill_table(network, _, _) { planner.plan(network) returned _ }
+  claim before print(text) {
+    any report.tables returned tables {
+      any report.drill_table returned cases { text == "{tables}\n{cases}" }
+    }
+  }
+
+  claim if succeeds { print returned _ }
+
+  // Capacity is blamed exactly when the plan found bottlenecks.
+  claim (fails Stop { outcome: :over_capacity, .. }) == (planner.plan failed :over_capacity(_))
+
   network = read_map(options.map)
   sample = read_sample(options.sample)
   design = planner.plan(network) catch refusal {
