@@ -78,7 +78,8 @@ pub fn random_map(seed: u32, has_loops: Bool) -> Text {
 
   names = List.filled_by(links, link => "l{link}")
   for _ in 0..rng.below(8) {
-    text.add("fail {rng.sample(names, rng.between(1, 2)).join(" ")}\n")
+    most = if rng.chance(0.3) { min(links, 6) } else { 2 }
+    text.add("fail {rng.sample(names, rng.between(1, most)).join(" ")}\n")
   }
 
   text
