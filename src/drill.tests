@@ -1,4 +1,6 @@
 import random
+import ./map_file
+import ./planner
 import ./samples { triple, triple_design }
 
 test "mixing blocks agrees with a plain version" (seed: u8, drawn: List<(u8, Bool)>) {
@@ -43,4 +45,18 @@ test "a table that needs a failed link is caught, by a single byte anywhere in t
   is_first_part = at / block_size % 2 == 0
   expect wrong_receivers(design, sample)
     == if is_first_part { [[], [0], []] } else { [[], [], [0]] }
+}
+
+test "a wrong table is blamed on its own receiver, in its own cases" {
+  network = map_file.parse(samples.islands_text)
+  var design = planner.plan(network)
+  (receiver, case, part) = (each(0..2), each(0..6), each(0..2))
+  table_for_case = design.decoders[receiver].table_for_case
+  design.decoders[receiver].tables[table_for_case[case]].rows[part].clear()
+
+  outcomes = run(network, design, List.filled(2 * block_size, u8(1)))
+  for index, outcome in outcomes {
+    is_affected = table_for_case[index] == table_for_case[case]
+    expect outcome.wrong_receivers == if is_affected { [receiver] } else { [] }
+  }
 }

@@ -148,3 +148,13 @@ test "the loop that's named is in the part of the map that has no wiring" {
 
   panic("a ring with no bypass has no wiring")
 }
+
+test "a loop elsewhere isn't named, even if it was met more often" {
+  loops = Map.of_pairs([
+    (Loop { links: [0, 1, 2] }, 9),
+    (Loop { links: [3, 4, 5] }, 4),
+    (Loop { links: [3, 6, 7] }, 7),
+  ])
+
+  expect most_frequent(loops, 3) == Loop { links: [3, 6, 7] }
+}
