@@ -104,7 +104,8 @@ fn solve(conditions: [List<u8>], count: Size, edit rng: random.Rng) -> List<u8>?
 
 // Gives each factor in turn the first value, counting from its start, that isn't ruled out.
 fn solve_in_order(conditions: [List<u8>], order: [Int], starts: [u8]) -> List<u8>? {
-  proved require starts.size == order.size, conditions.all(weights => weights.size == order.size)
+  require starts.size == order.size
+  proved require conditions.all(weights => weights.size == order.size)
 
   settled_by = conditions.map(weights => order.last_where(index => weights[index] != 0))
   var factors = List.filled(order.size, u8(0)), sums = List.filled(conditions.size, u8(0))
