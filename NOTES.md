@@ -4,6 +4,7 @@
 - **How does a receiver learn which failure it's in?** SPEC.md doesn't say. Relays never need to know, but a receiver has to pick the decoding table for the case. We assume that the cable alarms tell it, and reserve no capacity for that.
 - **May a relay hold bytes back from an earlier round?** We assume not, since old bytes that circle in a loop would spoil the rounds after a cut. So no mixture may feed into itself. A map may have loops, but a few that have the capacity are refused for this reason.
 - **Does listing `fail a b` also ask to survive `a` alone?** We assume not. Only the listed cases, and the case with no failure, are promised.
+- **Must every map of two-way cables that has the capacity be accepted?** SPEC.md only says what an accepted design does, and that a demand beyond capacity is refused. We assume that the search may give up with exit 3, which some large, tight meshes get when the byte values run out.
 
 ## Rules that must always hold
 1. If my design is accepted, every receiver gets the exact stream back, with no failure and in every failure that I listed.
@@ -12,6 +13,7 @@
 4. If I ask for more than the links can carry, I'm refused, and the links that I'm shown really are the bottleneck.
 5. I'm never told that capacity is short when it isn't.
 6. The tables that are printed are the design that was checked.
+7. My map is read as I wrote it, or else I'm told of a mistake.
 
 ## Other rules
 - A name has letters, digits, `-` and `_`, or any printable character outside ASCII. Case matters. A site exists by being at one end of a link.
@@ -20,6 +22,7 @@
 - Case 0 is the one with no failure, and the others are numbered in the order of their `fail` lines.
 - If a receiver is short of capacity with nothing failed, only that case is listed for it.
 - The stream goes in the fewest parts for which whole lanes are enough. If no design is found for those, twice as many are tried.
+- The search around loops gives up once it has met more than 10,000 through any one link. The loop that's named is the one that it met most often there.
 - A link's load is rounded up to a whole unit. A link that the design doesn't need isn't in the tables.
 - The same map always gives the same design. Without `--sample`, the sample is the same 64 KiB of random bytes.
 - A refusal goes to standard error, and nothing goes to standard output.

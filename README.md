@@ -64,8 +64,8 @@ The stream is split into equal parts, and each link into lanes of that size. In 
 | 4 | The output couldn't be written. |
 
 There are two reasons for a 3, and the message names the links:
-- **A mixture would feed into itself.** Maps may have loops, and routes are laid again to avoid this, but sometimes it can't be avoided, as in maps/one-way-ring.map. The search can also miss a way that exists.
-- **The 256 byte values ran out.** That takes more than 255 pairs of a receiver and a case on one lane, and on generated meshes it took thousands.
+- **A mixture would feed into itself.** Maps may have loops, and routes are laid again to avoid this, but sometimes it can't be avoided, as in maps/one-way-ring.map. The search can also miss a way that exists, and may find it if the `receiver` or `fail` lines are in another order.
+- **The 256 byte values ran out.** That takes more than 255 pairs of a receiver and a case on one lane, and in practice it has taken thousands. Sixteen parallel links of which any eight may fail are enough. So was a mesh of 50 sites and 200 two-way cables, with 49 receivers and no capacity to spare.
 
 On four cores, a map of 100 sites, 33 receivers and 200 failures takes about 0.1 s, and pushing 1 GB through the six cases of maps/islands.map takes 1.5 s. The sample is held in memory. Tables grow with the square of the number of parts, which is only large if the rate uses the very last unit of unevenly sized links. Links of 100 and 101 need 201 parts for a rate of 201, and 2 for a rate of 200.
 
@@ -73,15 +73,22 @@ On four cores, a map of 100 sites, 33 receivers and 200 failures takes about 0.1
 Maximum flows find any bottleneck, and the fewest parts (src/capacity.stet). Each receiver gets separate paths for each case (paths), which are laid on shared lanes (wiring, routing). Multipliers are chosen lane by lane, so that each receiver's mixtures stay independent in each case (multipliers). A separate check then accepts the design (check), and vector code pushes the sample through it (drill).
 
 ## What's proved, and what's tested
+It's **proved** that:
+- A map that's read has every link, capacity, receiver and failure in its text, in their order, with its source and rate, and nothing else. No statement is skipped, and case 0 has no failure (src/wording.stet).
+- Tables are printed only from the design that was accepted for that map, so a refusal prints none. Capacity is blamed exactly when bottlenecks were found (`run` in src/main.stet).
+
 The search isn't proved. Its answer is **checked on every run**, and the program panics if a check fails. It's **proved** that what passes those checks has these properties (src/promises.stet, and `is_real` in src/capacity.stet):
 - Every receiver decodes every possible stream exactly, with no failure and in each listed one, from a single set of relay rules.
 - A relay or a receiver uses only what has reached it in that round.
 - No link carries more than its capacity.
 - A refusal for capacity names at least one bottleneck, for a receiver and a case of the map. Its links add up to less than the rate, and every working path to that receiver goes through one of them.
 
-The proofs are about the map as it was read, and the design before it's printed. These are **only tested**:
-- Reading the map, and printing. A separate reader installs the printed tables on generated maps, and sends bytes through them.
+The proofs start at the map's bytes, and stop where a design or a refusal is turned into text. None of them says that any map is accepted. These are **only tested**:
+- That a well-formed map is read at all, and which mistakes are refused. Generated maps are written with awkward names, spacing and comments, and read back.
+- The text of the tables. A separate reader follows the printed tables on generated maps, checks the loads, cuts the links that the last table names for each case, and sends bytes through.
+- The text of a refusal, and the exit codes. Bottlenecks are read back from the message on generated maps, and each reason for a 3 is reached from one map.
 - That the multiplication which the proofs use is that of GF(256) modulo 0x11d. Every pair of bytes is tried.
 - That a map with the capacity and no loops is accepted, that every bottleneck is found, and that the parts are the fewest. These are compared with brute force on small generated maps.
-- That a small ring is only refused if it has to be, also by brute force.
+- That a map of two-way cables is accepted if it has the capacity, when each cable has the same capacity both ways and any one may be cut. This is tried on generated maps of up to 30 sites with nothing to spare, and on a few larger ones. It isn't guaranteed, since either reason for a 3 could still apply.
+- That a small one-way ring is only refused if it has to be, by brute force.
 - The vector code that pushes the sample, which is compared with a plain version.
