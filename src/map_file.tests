@@ -110,3 +110,7 @@ test "only a comment can have bytes that aren't UTF-8" {
   expect mistake_in(concat([start, [0xff]])) == "5: this line isn't UTF-8"
   expect mistake_in(concat([start, ['#', 0xff]])) == "none"
 }
+
+test "a failure that follows a comment and a bare CR isn't skipped" {
+  expect mistake_after_start("# a note\rfail ab") == "5: a line has to end with LF or CR LF"
+}
