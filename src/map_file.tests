@@ -67,6 +67,24 @@ test "every link, capacity, receiver and failure is read as it was written" (see
   expect Set.of(network.sites).size == network.sites.size
 }
 
+// All that Unicode counts as the end of a line, and so an editor may show as one.
+const line_ends: List<Text> = ["\r\n", "\r", "\u{b}", "\u{c}", "\u{85}", "\u{2028}", "\u{2029}"]
+
+test "however a line ends, the map is read as it was written or else refused" (seed: u32) {
+  var rng = random.new(seed)
+  written = random_sketch(edit rng).renamed(edit rng)
+  lines = written.write(edit rng).split('\n').list()
+  at = rng.between(1, lines.size - 1)
+  for line_end in line_ends {
+    network = parse("{lines[..at].join("\n")}{line_end}{lines[at..].join("\n")}") catch _ {
+      expect line_end != "\r\n"
+      continue
+    }
+
+    expect Sketch.of(network) == written
+  }
+}
+
 fn mistake_after_start(line: Str) -> Text { mistake_in("{start}{line}") }
 
 test mistake_after_start {
