@@ -17,6 +17,7 @@
 
 ## Other rules
 - A name has letters, digits, `-` and `_`, or any printable character outside ASCII. Case matters. A site exists by being at one end of a link.
+- A line ends with LF or CR LF. Any other line break within it is a mistake, even in a comment.
 - A rate or a capacity is from 1 to 4,294,967,295.
 - Two sites may be joined by several links. A link can't end where it starts, and the source can't be a receiver. A receiver may also relay.
 - Case 0 is the one with no failure, and the others are numbered in the order of their `fail` lines.

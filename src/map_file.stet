@@ -39,6 +39,10 @@ pub fn parse(input: [u8]) -> Network {
     invariant draft.holds(lines[..line])
 
     line += 1
+    if has_other_line_end(bytes) {
+      fail Mistake { line, message: "a line has to end with LF or CR LF" }
+    }
+
     text = bytes.cut('#').0.utf8() else fail Mistake { line, message: "this line isn't UTF-8" }
     draft.add_statement(line, text.words().list())
   }
@@ -46,6 +50,12 @@ pub fn parse(input: [u8]) -> Network {
   prove lines[..line] == lines
   prove draft.holds(lines)
   draft.finish()
+}
+
+// An editor may show what follows one of these as a line of its own, when it's really part of a
+// comment or of another statement.
+fn has_other_line_end(line: [u8]) -> Bool {
+  ["\r", "\u{b}", "\u{c}", "\u{85}", "\u{2028}", "\u{2029}"].any(end => line.trim().contains(end))
 }
 
 fn Draft.add_statement(edit self, line: Int, words: [Str]) {
