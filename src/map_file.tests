@@ -132,3 +132,8 @@ test "only a comment can have bytes that aren't UTF-8" {
 test "a failure that follows a comment and a bare CR isn't skipped" {
   expect mistake_after_start("# a note\rfail ab") == "5: a line has to end with LF or CR LF"
 }
+
+test "a no-break space doesn't split a relay into two sites" {
+  expect mistake_after_start("link out a -> reef 1\nlink back reef\u{a0} -> b 1")
+    == "6: reef\u{a0} looks like a name on line 5, but its characters differ"
+}
