@@ -137,3 +137,37 @@ test "a no-break space doesn't split a relay into two sites" {
   expect mistake_after_start("link out a -> reef 1\nlink back reef\u{a0} -> b 1")
     == "6: reef\u{a0} looks like a name on line 5, but its characters differ"
 }
+
+// The ways to write one name that nobody can tell apart on a screen.
+const spellings: List<Text> = [
+  "Tórshavn",
+  "To\u{301}rshavn",
+  "Tórshavn\u{a0}",
+  "\u{3000}Tórshavn",
+  "Tórs\u{ad}havn",
+  "Tórs\u{200b}havn",
+  "To\u{2060}\u{301}rshavn",
+  "\u{feff}Tórshavn",
+  "Tórshavn\u{fe0f}",
+]
+
+test "names that look the same never stand for two sites or two links" {
+  lines = each(
+    "link one a -> FIRST 1\nlink two SECOND -> b 1",
+    "link one FIRST -> a 1\nlink two b -> SECOND 1",
+    "link one FIRST -> SECOND 1",
+    "link FIRST a -> b 1\nlink SECOND a -> b 1",
+  )
+
+  text = lines.replace("FIRST", each(spellings)).replace("SECOND", each(spellings))
+  network = parse("{start}{text}") catch _ { return }
+  expect network.sites.count(site => spellings.has(site)) <= 1
+  expect network.links.count(link => spellings.has(link.name)) <= 1
+}
+
+// Some scripts need invisible characters, as Sinhala does for the name of Sri Lanka.
+test "any spelling will do if the map keeps to it" {
+  name = each(spellings + ["ශ්\u{200d}රී"])
+  expect parse("{start}link {name} a -> {name} 1\nlink back {name} -> b 1\nfail {name}").sites
+    == ["a", "b", name]
+}
