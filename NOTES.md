@@ -17,6 +17,7 @@
 
 ## Other rules
 - A name has letters, digits, `-` and `_`, or any printable character outside ASCII. Case matters. A site exists by being at one end of a link.
+- It's a mistake for two names to differ only by invisible characters, by spaces such as the no-break space, or by how an accent was typed. Letters of different alphabets that look alike aren't caught.
 - A line ends with LF or CR LF. Any other line break within it is a mistake, even in a comment.
 - A rate or a capacity is from 1 to 4,294,967,295.
 - Two sites may be joined by several links. A link can't end where it starts, and the source can't be a receiver. A receiver may also relay.

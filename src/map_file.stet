@@ -5,6 +5,7 @@
 //   receiver SITE...
 //   link NAME SITE -> SITE AMOUNT
 //   fail LINK...
+import unicode
 import ./network { Amount, Case, Link, LinkId, Network, SiteId }
 import ./wording { Line, Word, statements }
 
@@ -28,12 +29,16 @@ type Draft {
   claim every name, id in @link_ids { id < @links.size and @links[id].name == name }
   claim every id, link in @links { @link_ids.get(link.name) == id }
 
+// The first word that had each look. A name that's spelled in two ways would stand for two sites or
+// links, and nobody could see that in the map or in the tables.
+type Spellings { by_look: Map<Text, Mention> = Map() }
+
 pub fn parse(input: [u8]) -> Network {
   claim if succeeds { wording.says(wording.lines_of(input), result) }
 
   spec lines = wording.lines_of(input)
   body = input.strip_prefix("\u{feff}") else input
-  var draft = Draft {}, line = 0
+  var draft = Draft {}, spellings = Spellings {}, line = 0
   for bytes in body.split('\n') {
     invariant 0 <= line <= lines.size and _rest.remaining() == body.parts('\n')[line..]
     invariant draft.holds(lines[..line])
@@ -44,7 +49,9 @@ pub fn parse(input: [u8]) -> Network {
     }
 
     text = bytes.cut('#').0.utf8() else fail Mistake { line, message: "this line isn't UTF-8" }
-    draft.add_statement(line, text.words().list())
+    words = text.words().list()
+    draft.add_statement(line, words)
+    for word in words { spellings.add(Mention { line, name: word }) }
   }
 
   prove lines[..line] == lines
@@ -56,6 +63,19 @@ pub fn parse(input: [u8]) -> Network {
 // comment or of another statement.
 fn has_other_line_end(line: [u8]) -> Bool {
   ["\r", "\u{b}", "\u{c}", "\u{85}", "\u{2028}", "\u{2029}"].any(end => line.trim().contains(end))
+}
+
+fn Spellings.add(edit self, word: Mention) {
+  first = @by_look.get_or_insert(look_of(word.name), word)
+  if first.name != word.name {
+    fail word.mistake("looks like a name on line {first.line}, but its characters differ")
+  }
+}
+
+// Leaves out what can't be seen, and writes each accent in one way.
+fn look_of(name: Str) -> Text {
+  visible = unicode.split_where(name, c => c.is_space() or unicode.is_default_ignorable(c))
+  unicode.nfc(visible.join(""))
 }
 
 fn Draft.add_statement(edit self, line: Int, words: [Str]) {
