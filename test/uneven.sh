@@ -1,0 +1,29 @@
+#!/bin/sh
+# Runs the built program, $PROGRAM, on links of uneven sizes that have little or nothing to spare.
+# The stream then has to go in many parts, and an answer still has to come promptly.
+set -e
+
+# Runs the program, saves what it prints in the files out and err, and checks its exit code.
+expect_exit() {
+  expected_code=$1
+  shift
+  code=0
+  timeout 60 "$PROGRAM" "$@" > out 2> err || code=$?
+  if [ "$code" != "$expected_code" ]; then
+    echo "$*: expected exit code $expected_code, but got $code: $(cat err)"
+    exit 1
+  fi
+}
+
+# Prints a map for rate $1, of three parallel links of which any one may be cut.
+three_links() {
+  printf 'source a\nrate %s\nreceiver b\nfail one\nfail two\nfail three\n' "$1"
+  printf 'link one a -> b %s\nlink two a -> b %s\nlink three a -> b %s\n' "$2" "$3" "$4"
+}
+
+echo "asking for the rate that a refusal names gets an answer"
+three_links 13000 2488 9953 9953 > over.map
+expect_exit 1 over.map
+grep -q 'at most 12441' err
+three_links 12441 2488 9953 9953 > full.map
+expect_exit 3 full.map
