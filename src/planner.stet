@@ -11,7 +11,11 @@ import ./wiring { LaneId }
 // Only the first shows that no design exists. The others say where the search for one gave up.
 pub type Refusal = over_capacity(List<Bottleneck>) | looped(Loop) | crowded(Crowded)
 
-pub fn plan(network: Network) -> Design {
+// The tables and the memory grow with the square of the number of parts, and the time with its cube.
+pub const default_max_parts = 256
+
+pub fn plan(network: Network, max_parts: Size = default_max_parts) -> Design {
+  claim before search(_, parts) { parts <= max_parts }
   claim if succeeds { promises.restores_every_stream(network, result) }
   claim if fails Refusal.over_capacity(found) {
     found.size > 0 and every bottleneck in found { capacity.is_real(network, bottleneck) }
