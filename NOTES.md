@@ -5,6 +5,7 @@
 - **May a relay hold bytes back from an earlier round?** We assume not, since old bytes that circle in a loop would spoil the rounds after a cut. So no mixture may feed into itself. A map may have loops, but a few that have the capacity are refused for this reason.
 - **Does listing `fail a b` also ask to survive `a` alone?** We assume not. Only the listed cases, and the case with no failure, are promised.
 - **Must every map of two-way cables that has the capacity be accepted?** SPEC.md only says what an accepted design does, and that a demand beyond capacity is refused. We assume that the search may give up with exit 3, which some large, tight meshes get when the byte values run out.
+- **How many parts are too many?** SPEC.md asks for compact tables, but gives no limit. We assume 256, where the tables already run to megabytes, and `--max-parts` changes it. The alternative is no limit, but then a map of three links can run for many minutes or use up the memory.
 
 ## Rules that must always hold
 1. If my design is accepted, every receiver gets the exact stream back, with no failure and in every failure that I listed.
@@ -23,7 +24,7 @@
 - Two sites may be joined by several links. A link can't end where it starts, and the source can't be a receiver. A receiver may also relay.
 - Case 0 is the one with no failure, and the others are numbered in the order of their `fail` lines.
 - If a receiver is short of capacity with nothing failed, only that case is listed for it.
-- The stream goes in the fewest parts for which whole lanes are enough. If no design is found for those, twice as many are tried.
+- The stream goes in the fewest parts for which whole lanes are enough. If no design is found for those, twice as many are tried, if that's within the limit.
 - The search around loops gives up once it has met more than 10,000 through any one link. The loop that's named is the one that it met most often there.
 - A link's load is rounded up to a whole unit. A link that the design doesn't need isn't in the tables.
 - The same map always gives the same design. Without `--sample`, the sample is the same 64 KiB of random bytes.

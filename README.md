@@ -63,11 +63,12 @@ The stream is split into equal parts, and each link into lanes of that size. In 
 | 3 | The capacity is there, but no design was found. |
 | 4 | The output couldn't be written. |
 
-There are two reasons for a 3, and the message names the links:
+There are three reasons for a 3:
+- **The stream would need more than 256 parts.** That happens when the rate uses nearly all of unevenly sized links. Links of 155 and 622 need 777 parts for a rate of 777, and 5 for a rate of 775. The message gives the highest rate that's within the limit. `--max-parts N` sets another limit, but the tables and the memory grow with the square of the number of parts, and the time with its cube.
 - **A mixture would feed into itself.** Maps may have loops, and routes are laid again to avoid this, but sometimes it can't be avoided, as in maps/one-way-ring.map. The search can also miss a way that exists, and may find it if the `receiver` or `fail` lines are in another order.
 - **The 256 byte values ran out.** That takes more than 255 pairs of a receiver and a case on one lane, and in practice it has taken thousands. Sixteen parallel links of which any eight may fail are enough. So was a mesh of 50 sites and 200 two-way cables, with 49 receivers and no capacity to spare.
 
-On four cores, a map of 100 sites, 33 receivers and 200 failures takes about 0.1 s, and pushing 1 GB through the six cases of maps/islands.map takes 1.5 s. The sample is held in memory. Tables grow with the square of the number of parts, which is only large if the rate uses the very last unit of unevenly sized links. Links of 100 and 101 need 201 parts for a rate of 201, and 2 for a rate of 200.
+On four cores, a map of 100 sites, 33 receivers and 200 failures takes about 0.1 s, and pushing 1 GB through the six cases of maps/islands.map takes 1.5 s. The sample is held in memory.
 
 ## How it works
 Maximum flows find any bottleneck, and the fewest parts (src/capacity.stet). Each receiver gets separate paths for each case (paths), which are laid on shared lanes (wiring, routing). Multipliers are chosen lane by lane, so that each receiver's mixtures stay independent in each case (multipliers). A separate check then accepts the design (check), and vector code pushes the sample through it (drill).

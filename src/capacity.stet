@@ -1,6 +1,6 @@
 // Finds where a map can't carry its rate, however the relays mix.
 import graph
-import ./network { Case, LinkId, Network, SiteId }
+import ./network { Amount, Case, LinkId, Network, SiteId }
 
 // In this case, all that reaches the receiver has to pass through these links, which are too small.
 pub data Bottleneck { receiver: SiteId, case: Case, links: List<LinkId>, capacity: Int }
@@ -47,12 +47,13 @@ pub fn bottlenecks(network: Network) -> List<Bottleneck> {
 }
 
 // The fewest parts into which the stream can be split, so that whole lanes are enough in every
-// case. The tables grow with its square. The network has to have the capacity, and then the search
-// ends by the time that a lane is one unit of the rate.
-pub fn fewest_parts(network: Network) -> Size {
+// case, or none if that takes more than `max_parts`.
+pub fn fewest_parts(network: Network, max_parts: Size) -> Size? {
+  claim if result is some(parts) { parts <= max_parts }
+
   // Most numbers are ruled out by a cut that was too narrow for an earlier one, without any flows.
   var cuts = Set<List<LinkId>>()
-  for parts in 1..=network.rate {
+  for parts in 1..=max_parts {
     lanes = network.useful_lanes(parts)
     if cuts.any(cut => cut.sum(link => Int(lanes[link])) < parts) { continue }
 
@@ -61,7 +62,23 @@ pub fn fewest_parts(network: Network) -> Size {
     for short in found { cuts.add(crossing_links(network, short.case, short.is_near)) }
   }
 
-  panic("the network has the capacity")
+  none
+}
+
+// The highest rate that goes in at most `max_parts`. The network has to have the capacity for its
+// own rate, and need more parts for it. A lower rate never needs more, and rate 1 needs only one.
+pub fn highest_rate(network: Network, max_parts: Size) -> Amount {
+  var fits = Amount(1), too_high = network.rate, slower = copy network
+  while too_high - fits > 1 {
+    slower.rate = (fits + too_high) / 2
+    if fewest_parts(slower, max_parts) is none {
+      too_high = slower.rate
+    } else {
+      fits = slower.rate
+    }
+  }
+
+  fits
 }
 
 fn shortfalls(network: Network, capacities: [u32], demand: Int) -> List<Shortfall> {

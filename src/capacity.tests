@@ -49,10 +49,10 @@ test "the largest capacities add up without overflow" {
 }
 
 // For a source that's joined to its receiver by links of these capacities.
-fn parts_for(rate: Int, capacities: List<Int>) -> Size {
+fn parts_for(rate: Int, capacities: List<Int>) -> Size? {
   var text = "source a\nrate {rate}\nreceiver b\n"
   for link, capacity in capacities { text.add("link l{link} a -> b {capacity}\n") }
-  fewest_parts(map_file.parse(text))
+  fewest_parts(map_file.parse(text), rate)
 }
 
 test parts_for {
@@ -67,12 +67,33 @@ test parts_for {
 
 test "the fewest parts are those that a plain search finds" (seed: u32, has_loops: Bool) {
   network = samples.within_capacity(samples.random_network(seed, has_loops))
-  parts = fewest_parts(network)
+  parts = fewest_parts(network, network.rate) else panic("a lane can be one unit of the rate")
   for tried in 1..=parts {
-    fits = network.receivers.all(receiver => {
-      network.cases.all(case => samples.plain_lanes(network, receiver, case, tried) >= tried)
-    })
-
+    fits = has_lanes(network, tried)
     expect fits == (tried == parts)
+    expect (fewest_parts(network, tried) is not none) == fits
   }
+}
+
+test "the rate that's offered is the highest that a plain search finds" (seed: u32) {
+  network = samples.within_capacity(samples.random_network(seed, true))
+  for max_parts in 1..=3 {
+    if fits_in(network, max_parts) { continue }
+    offered = highest_rate(network, max_parts)
+    for rate in offered..network.rate {
+      expect fits_in(Network { ..network, rate }, max_parts) == (rate == offered)
+    }
+
+    expect offered < network.rate
+  }
+}
+
+fn fits_in(network: Network, max_parts: Size) -> Bool {
+  List.filled_by(max_parts, fewer => max_parts - fewer).any(parts => has_lanes(network, parts))
+}
+
+fn has_lanes(network: Network, parts: Int) -> Bool {
+  network.receivers.all(receiver => {
+    network.cases.all(case => samples.plain_lanes(network, receiver, case, parts) >= parts)
+  })
 }

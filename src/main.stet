@@ -1,4 +1,4 @@
-// cablecut MAP [--sample FILE]
+// cablecut MAP [--sample FILE] [--max-parts N]
 import cli
 import io
 import random
@@ -13,9 +13,13 @@ import ./wording
 data Options {
   map: cli.FileOrDash,
   sample: cli.File?,  // the data to push through each failure, in place of random bytes
+  // split the stream into at most N parts
+  max_parts: planner.PartLimit = planner.default_max_parts,
 }
 
-Options is cli.Cli { map as "MAP", sample as "--sample FILE" }
+Options is cli.Cli {
+  map as "MAP", sample as "--sample FILE", max_parts as "--max-parts N"
+}
 
 const default_sample_size = 64 * 1024
 
@@ -68,12 +72,12 @@ fn print(text: Str) {
 
 fn run(options: Options) {
   // The plan is for the map that was read, and the tables are for that map and that plan's design.
-  claim before planner.plan(planned) {
+  claim before planner.plan(planned, _) {
     any read_map returned network { network == planned }
   }
 
-  claim before report.tables(network, design) { planner.plan(network) returned design }
-  claim before report.drill_table(network, _, _) { planner.plan(network) returned _ }
+  claim before report.tables(network, design) { planner.plan(network, _) returned design }
+  claim before report.drill_table(network, _, _) { planner.plan(network, _) returned _ }
   claim before print(text) {
     any report.tables returned tables {
       any report.drill_table returned cases { text == "{tables}\n{cases}" }
@@ -87,10 +91,10 @@ fn run(options: Options) {
 
   network = read_map(options.map)
   sample = read_sample(options.sample)
-  design = planner.plan(network) catch refusal {
+  design = planner.plan(network, options.max_parts) catch refusal {
     outcome: Outcome = match refusal {
       :over_capacity(_) => :over_capacity
-      :looped(_) | :crowded(_) => :not_found
+      :too_fine(_) | :looped(_) | :crowded(_) => :not_found
     }
 
     fail Stop { outcome, message: report.refusal(network, refusal) }

@@ -142,6 +142,24 @@ test "a loop that can't be avoided exits with 3, and names its links" with scena
   })
 }
 
+test "a stream that needs too many parts exits with 3, and a rate is offered" with scenarios {
+  with_tool(() => {
+    map = "source a\nrate 21\nreceiver b\nlink one a -> b 10\nlink two a -> b 11"
+    expect run_command("- --max-parts 20", input: map) == CommandResult {
+      exit_code: 3,
+      stderr: """
+        cablecut: no design found: the capacity is there, but the stream would need more than 20 parts
+          Rate 20 is the highest that doesn't.
+          --max-parts raises the limit, but the tables, the memory and the time grow steeply.
+
+        """,
+    }
+
+    expect run_command("- --max-parts 21", input: map).stdout.contains("parts x1 to x21.")
+    expect run_command("- --max-parts 0", input: map).exit_code == 2
+  })
+}
+
 test "a reader that goes away ends the tool with 141" with scenarios {
   with_tool(() => {
     process = start_command("butterfly.map")

@@ -3,18 +3,26 @@ import ./capacity { Bottleneck }
 import ./check
 import ./design { Decoder, Design, Rule, Signal, Table, Term }
 import ./multipliers { Crowded, Solution }
-import ./network { Network }
+import ./network { Amount, Network }
 import ./promises
 import ./routing { Loop }
 import ./wiring { LaneId }
 
+// The links are so uneven, and so full, that the stream would have to go in too many parts.
+pub data TooFine { max_parts: PartLimit, highest_rate: Amount }
+
 // Only the first shows that no design exists. The others say where the search for one gave up.
-pub type Refusal = over_capacity(List<Bottleneck>) | looped(Loop) | crowded(Crowded)
+pub type Refusal =
+  | over_capacity(List<Bottleneck>)
+  | too_fine(TooFine)
+  | looped(Loop)
+  | crowded(Crowded)
 
-// The tables and the memory grow with the square of the number of parts, and the time with its cube.
-pub const default_max_parts = 256
+// Tables and memory grow with the square of the number of parts, and time with its cube.
+pub type PartLimit = Int where 1 <= it < 1 << 32
+pub const default_max_parts: PartLimit = 256
 
-pub fn plan(network: Network, max_parts: Size = default_max_parts) -> Design {
+pub fn plan(network: Network, max_parts: PartLimit = default_max_parts) -> Design {
   claim before search(_, parts) { parts <= max_parts }
   claim if succeeds { promises.restores_every_stream(network, result) }
   claim if fails Refusal.over_capacity(found) {
@@ -28,16 +36,16 @@ pub fn plan(network: Network, max_parts: Size = default_max_parts) -> Design {
   bottlenecks = capacity.bottlenecks(network)
   if not bottlenecks.is_empty() { fail Refusal.over_capacity(bottlenecks) }
 
+  parts = capacity.fewest_parts(network, max_parts) else {
+    highest_rate = capacity.highest_rate(network, max_parts)
+    fail Refusal.too_fine(TooFine { max_parts, highest_rate })
+  }
+
   // Lanes of half the size waste less of each link, and give the search more to choose from.
   // If that fails too, the first reason is the simpler one to show.
-  parts = capacity.fewest_parts(network)
-  design = search(network, parts) catch e {
-    search(network, 2 * parts) catch _ {
-      fail match e {
-        Loop(found) => Refusal.looped(found)
-        Crowded(found) => Refusal.crowded(found)
-      }
-    }
+  design = search(network, parts) catch first {
+    if 2 * parts > max_parts { fail first }
+    search(network, 2 * parts) catch _ { fail first }
   }
 
   if not check.is_sound(network, design) { panic("the design that was found fails its check") }
@@ -45,8 +53,11 @@ pub fn plan(network: Network, max_parts: Size = default_max_parts) -> Design {
 }
 
 fn search(network: Network, parts: Size) -> Design {
-  routed = routing.route_all(network, parts)
-  compact(parts, routed.wiring.order(), multipliers.choose(network, routed))
+  claim never fails Refusal.over_capacity(_)
+
+  routed = routing.route_all(network, parts) catch found { fail Refusal.looped(found) }
+  solution = multipliers.choose(network, routed) catch found { fail Refusal.crowded(found) }
+  compact(parts, routed.wiring.order(), solution)
 }
 
 // Keeps the lanes that some receiver depends on, and numbers them in the given order.

@@ -102,4 +102,5 @@ test "a lane that no receiver depends on is dropped" {
 test "a ring that has no room for another whole stream is served in halves" {
   text = samples.ring_text.replace("rate 1", "rate 2").replace(" 1\n", " 3\n")
   expect plan(map_file.parse(text)).parts == 2
+  expect plan(map_file.parse(text), max_parts: 1) fails :looped(_)
 }

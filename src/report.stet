@@ -126,6 +126,12 @@ pub fn refusal(network: Network, reason: Refusal) -> Text {
       lines = found.map(bottleneck => "\n  {bottleneck_line(network, bottleneck)}")
       "refused: the links can't carry rate {network.rate}{lines.join("")}"
     }
+    :too_fine(found) => {
+      limit = found.max_parts.with_noun("part", "parts")
+      "no design found: the capacity is there, but the stream would need more than {limit}\n"
+        + "  Rate {found.highest_rate} is the highest that doesn't.\n"
+        + "  --max-parts raises the limit, but the tables, the memory and the time grow steeply."
+    }
     :looped(found) => {
       links = found.links.map(link => network.links[link].name).join(" -> ")
       "no design found: the capacity is there, but a mixture would feed into itself\n"

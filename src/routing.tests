@@ -37,7 +37,8 @@ fn expect_routed(network: Network, routing: Routing) {
 
 test "a map with the capacity and no loops is always routed" (seed: u32) {
   network = samples.within_capacity(samples.random_network(seed, false))
-  expect_routed(network, route_all(network, capacity.fewest_parts(network)))
+  parts = capacity.fewest_parts(network, network.rate) else panic("it has the capacity")
+  expect_routed(network, route_all(network, parts))
 }
 
 test "the butterfly's receivers share the strait" {

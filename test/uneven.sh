@@ -27,3 +27,22 @@ expect_exit 1 over.map
 grep -q 'at most 12441' err
 three_links 12441 2488 9953 9953 > full.map
 expect_exit 3 full.map
+
+echo "the rate that's offered in its place is accepted"
+offered=$(sed -n 's/^  Rate \([0-9]*\) is the highest.*/\1/p' err)
+three_links "$offered" 2488 9953 9953 > offered.map
+expect_exit 0 offered.map
+
+echo "the largest rate gets an answer"
+three_links 4294967295 2147483647 2147483648 2147483648 > largest.map
+expect_exit 3 largest.map
+
+echo "256 parts are allowed, and more if they're asked for"
+three_links 256 127 129 129 > limit.map
+expect_exit 0 limit.map
+grep -q 'parts x1 to x256\.' out
+three_links 257 128 129 129 > beyond.map
+expect_exit 3 beyond.map
+three_links 777 155 622 622 > asked.map
+expect_exit 0 asked.map --max-parts 777
+grep -q 'parts x1 to x777\.' out
