@@ -159,3 +159,13 @@ test "a loop elsewhere isn't named, even if it was met more often" {
 
   expect most_frequent(loops, 3) == Loop { links: [3, 6, 7] }
 }
+
+fn loop_in(network: Network, parts: Size) -> List<LinkId> {
+  _ = route_all(network, parts, max_retries: 20) catch found { return found.links }
+  panic("a full ring has no wiring")
+}
+
+test "a loop that winds through many lanes doesn't repeat its links" {
+  links = loop_in(samples.ring(4, 21, [10, 11]), 21)
+  expect Set.of(links).size == links.size
+}

@@ -45,6 +45,21 @@ pub fn terms(pairs: [(u8, Size)]) -> List<Term> {
   pairs.map(((factor, signal)) => Term { factor, signal })
 }
 
+// A one-way ring of receivers with two ways in, which can each fail. Each site is joined to the
+// next by a link of each of these capacities.
+pub fn ring(sites: Int, rate: Int, capacities: [Int]) -> Network {
+  var text = "source hub\nrate {rate}\nfail near\nfail far\n"
+  text.add("link near hub -> s0 {rate}\nlink far hub -> s{sites / 2} {rate}\n")
+  for site in 0..sites {
+    text.add("receiver s{site}\n")
+    for index, capacity in capacities {
+      text.add("link l{site}-{index} s{site} -> s{(site + 1) % sites} {capacity}\n")
+    }
+  }
+
+  map_file.parse(text)
+}
+
 // Returns the text of a map of up to 7 sites. Without loops, every link leads to a later site.
 // With them, a link may even lead back to the source.
 pub fn random_map(seed: u32, has_loops: Bool) -> Text {
