@@ -169,3 +169,14 @@ test "a loop that winds through many lanes doesn't repeat its links" {
   links = loop_in(samples.ring(4, 21, [10, 11]), 21)
   expect Set.of(links).size == links.size
 }
+
+test "the links that are named make one closed loop, with each link once" {
+  (sites, capacities) = (each(4..7), each([2, 3], [3, 4], [1, 5], [5, 6]))
+  rate = capacities.sum()
+  network = samples.ring(sites, rate, capacities)
+  links = loop_in(network, rate)
+  expect links.size > 0 and Set.of(links).size == links.size
+  for at, link in links {
+    expect network.links[link].to == network.links[links[(at + 1) % links.size]].from
+  }
+}
