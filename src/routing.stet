@@ -40,7 +40,7 @@ pub fn route_all(network: Network, parts: Size, max_retries: u16 = 10_000) -> Ro
       loops.increment(met)
       for link in Set.of(met.links) {
         retries[link] += 1
-        if retries[link] > max_retries { fail most_frequent(loops, link) }
+        if retries[link] > max_retries { fail most_frequent(loops, link).one_lap() }
       }
 
       turn = routing.turn_to_give_up(cycle, blame)
@@ -107,9 +107,21 @@ fn Routing.links_of(self, turn: Turn) -> (LinkId, LinkId) {
 }
 
 fn Routing.loop_of(self, cycle: Cycle) -> Loop {
-  links = cycle.lanes.map(lane => @wiring.lanes[lane].link)
-  start = links.find_min_by(link => link) else panic("a cycle has lanes")
+  Loop(cycle.lanes.map(lane => @wiring.lanes[lane].link))
+}
+
+fn Loop.new(links: [LinkId]) -> Loop {
+  start = links.find_min_by(link => link) else panic("a loop has links")
   Loop { links: links[start..] + links[..start] }
+}
+
+// A mixture may pass a link many times, on other lanes, before it feeds into itself.
+fn Loop.one_lap(self) -> Loop {
+  for end, link in @links {
+    if @links[..end].find(link) is some(start) { return Loop(@links[start..end]) }
+  }
+
+  self
 }
 
 fn most_frequent(loops: Map<Loop, Int>, through: LinkId) -> Loop {
