@@ -46,3 +46,20 @@ expect_exit 3 beyond.map
 three_links 777 155 622 622 > asked.map
 expect_exit 0 asked.map --max-parts 777
 grep -q 'parts x1 to x777\.' out
+
+# Prints a map for rate $2, of a one-way ring of $1 receivers with two ways in, which can each fail.
+# Each site is joined to the next by two links, of $3 and $4.
+ring() {
+  printf 'source hub\nrate %s\nfail near\nfail far\n' "$2"
+  printf 'link near hub -> s0 %s\nlink far hub -> s%s %s\n' "$2" $(($1 / 2)) "$2"
+  for site in $(seq 0 $(($1 - 1))); do
+    echo "receiver s$site"
+    echo "link a$site s$site -> s$(((site + 1) % $1)) $3"
+    echo "link b$site s$site -> s$(((site + 1) % $1)) $4"
+  done
+}
+
+echo "a full ring is refused promptly, though its stream goes in many parts"
+ring 10 255 127 128 > ring.map
+expect_exit 3 ring.map
+grep -q 'would feed into itself' err
