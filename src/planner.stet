@@ -22,8 +22,12 @@ pub type Refusal =
 pub type PartLimit = Int where 1 <= it < 1 << 32
 pub const default_max_parts: PartLimit = 256
 
+// Each retry lays a path for every part. This is the most that loops through one link may cost.
+const max_retried_paths = 100_000
+
 pub fn plan(network: Network, max_parts: PartLimit = default_max_parts) -> Design {
   claim before search(_, parts) { parts <= max_parts }
+  claim before routing.route_all(_, parts, retries) { parts * retries <= max_retried_paths }
   claim if succeeds { promises.restores_every_stream(network, result) }
   claim if fails Refusal.over_capacity(found) {
     found.size > 0 and every bottleneck in found { capacity.is_real(network, bottleneck) }
