@@ -25,7 +25,7 @@
 - Case 0 is the one with no failure, and the others are numbered in the order of their `fail` lines.
 - If a receiver is short of capacity with nothing failed, only that case is listed for it.
 - The stream goes in the fewest parts for which whole lanes are enough. If no design is found for those, twice as many are tried, if that's within the limit.
-- The search around loops gives up once it has met more than 10,000 through any one link. The loop that's named is one lap of the one that it met most often there.
+- The search around loops gives up once it has met more than 10,000 through any one link, or 100,000 divided by the number of parts if that's less. The loop that's named is one lap of the one that it met most often there.
 - A link's load is rounded up to a whole unit. A link that the design doesn't need isn't in the tables.
 - The same map always gives the same design. Without `--sample`, the sample is the same 64 KiB of random bytes.
 - A refusal goes to standard error, and nothing goes to standard output.

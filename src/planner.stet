@@ -59,7 +59,11 @@ pub fn plan(network: Network, max_parts: PartLimit = default_max_parts) -> Desig
 fn search(network: Network, parts: Size) -> Design {
   claim never fails Refusal.over_capacity(_)
 
-  routed = routing.route_all(network, parts) catch found { fail Refusal.looped(found) }
+  retries = min(routing.usual_retries, max_retried_paths / parts)
+  routed = routing.route_all(network, parts, u16(retries)) catch found {
+    fail Refusal.looped(found)
+  }
+
   solution = multipliers.choose(network, routed) catch found { fail Refusal.crowded(found) }
   compact(parts, routed.wiring.order(), solution)
 }
