@@ -104,3 +104,7 @@ test "a ring that has no room for another whole stream is served in halves" {
   expect plan(map_file.parse(text)).parts == 2
   expect plan(map_file.parse(text), max_parts: 1) fails :looped(_)
 }
+
+test "a ring that's four fifths full is served in quarters" {
+  expect plan(samples.ring(8, 8, [10])).parts == 4
+}
