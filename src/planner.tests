@@ -108,3 +108,9 @@ test "a ring that has no room for another whole stream is served in halves" {
 test "a ring that's four fifths full is served in quarters" {
   expect plan(samples.ring(8, 8, [10])).parts == 4
 }
+
+// One spare lane is enough, since each mixture can then move over by a lane on every lap.
+test "a ring with any room to spare is served" {
+  (rate, capacity) = each((3, 4), (5, 6), (9, 10), (17, 20), (40, 41), (2400, 2488))
+  expect plan(samples.ring(each(4, 7), rate, [capacity])) succeeds
+}
