@@ -24,7 +24,7 @@
 - Two sites may be joined by several links. A link can't end where it starts, and the source can't be a receiver. A receiver may also relay.
 - Case 0 is the one with no failure, and the others are numbered in the order of their `fail` lines.
 - If a receiver is short of capacity with nothing failed, only that case is listed for it.
-- The stream goes in the fewest parts for which whole lanes are enough. If no design is found for those, twice as many are tried, if that's within the limit.
+- The stream goes in the fewest parts for which whole lanes are enough. If no design is found for those, twice as many are tried, within the limit. The doubling then goes on, with only 30 retries each time, as long as a loop is in the way and whole lanes leave some capacity unused on a link out of its sites.
 - The search around loops gives up once it has met more than 10,000 through any one link, or 100,000 divided by the number of parts if that's less. The loop that's named is one lap of the one that it met most often there.
 - A link's load is rounded up to a whole unit. A link that the design doesn't need isn't in the tables.
 - The same map always gives the same design. Without `--sample`, the sample is the same 64 KiB of random bytes.

@@ -65,7 +65,7 @@ The stream is split into equal parts, and each link into lanes of that size. In 
 
 There are three reasons for a 3:
 - **The stream would need more than 256 parts.** That happens when the rate uses nearly all of unevenly sized links. Links of 155 and 622 need 777 parts for a rate of 777, and 5 for a rate of 775. The message gives the highest rate that's within the limit. `--max-parts N` sets another limit, but the tables and the memory grow with the square of the number of parts, and the time with its cube.
-- **A mixture would feed into itself.** Maps may have loops, and routes are laid again to avoid this, but sometimes it can't be avoided, as in maps/one-way-ring.map. The search can also miss a way that exists, and may find it if the `receiver` or `fail` lines are in another order.
+- **A mixture would feed into itself.** Maps may have loops. Routes are laid again to avoid this, and the stream goes in more parts if that frees a lane. But sometimes it can't be avoided, as in maps/one-way-ring.map, which is completely full. The message names the loop. The search can also miss a way that exists, and may find it if the `receiver` or `fail` lines are in another order.
 - **The 256 byte values ran out.** That takes more than 255 pairs of a receiver and a case on one lane, and in practice it has taken thousands. Sixteen parallel links of which any eight may fail are enough. So was a mesh of 50 sites and 200 two-way cables, with 49 receivers and no capacity to spare.
 
 On four cores, a map of 100 sites, 33 receivers and 200 failures takes about 0.1 s, and pushing 1 GB through the six cases of maps/islands.map takes 1.5 s. The sample is held in memory.
@@ -91,5 +91,5 @@ The proofs start at the map's bytes, and stop where a design or a refusal is tur
 - That the multiplication which the proofs use is that of GF(256) modulo 0x11d. Every pair of bytes is tried.
 - That a map with the capacity and no loops is accepted, that every bottleneck is found, and that the parts are the fewest. These are compared with brute force on small generated maps.
 - That a map of two-way cables is accepted if it has the capacity, when each cable has the same capacity both ways and any one may be cut. This is tried on generated maps of up to 30 sites with nothing to spare, and on a few larger ones. It isn't guaranteed, since either reason for a 3 could still apply.
-- That a small one-way ring is only refused if it has to be, by brute force.
+- That a small one-way ring is only refused if it has to be, by brute force, and that a plain ring with room to spare is accepted.
 - The vector code that pushes the sample, which is compared with a plain version.

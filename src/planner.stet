@@ -25,8 +25,11 @@ pub const default_max_parts: PartLimit = 256
 // Each retry lays a path for every part. This is the most that loops through one link may cost.
 const max_retried_paths = 100_000
 
+// Where a spare lane is what a loop needs, it's found almost at once.
+const spare_lane_retries: u16 = 30
+
 pub fn plan(network: Network, max_parts: PartLimit = default_max_parts) -> Design {
-  claim before search(_, parts) { parts <= max_parts }
+  claim before search(_, parts, _) { parts <= max_parts }
   claim before routing.route_all(_, parts, retries) { parts * retries <= max_retried_paths }
   claim if succeeds { promises.restores_every_stream(network, result) }
   claim if fails Refusal.over_capacity(found) {
@@ -45,25 +48,43 @@ pub fn plan(network: Network, max_parts: PartLimit = default_max_parts) -> Desig
     fail Refusal.too_fine(TooFine { max_parts, highest_rate })
   }
 
-  // Lanes of half the size waste less of each link, and give the search more to choose from.
-  // If that fails too, the first reason is the simpler one to show.
-  design = search(network, parts) catch first {
-    if 2 * parts > max_parts { fail first }
-    search(network, 2 * parts) catch _ { fail first }
-  }
-
+  design = search_from(network, parts, max_parts)
   if not check.is_sound(network, design) { panic("the design that was found fails its check") }
   design
 }
 
-fn search(network: Network, parts: Size) -> Design {
+// Lanes of half the size waste less of each link, and give the search more to choose from. If
+// they all fail, the first reason is the simplest one to show.
+fn search_from(network: Network, fewest_parts: Size, max_parts: PartLimit) -> Design {
   claim never fails Refusal.over_capacity(_)
 
-  retries = min(routing.usual_retries, max_retried_paths / parts)
-  routed = routing.route_all(network, parts, u16(retries)) catch found {
-    fail Refusal.looped(found)
-  }
+  search(network, fewest_parts, routing.usual_retries) catch first {
+    var parts = 2 * fewest_parts, retries = routing.usual_retries
+    while parts <= max_parts {
+      return search(network, parts, retries) catch refusal {
+        if refusal is not :looped(found) or not is_rounded_near(network, found, parts) { break }
+        parts *= 2
+        retries = spare_lane_retries
+        continue
+      }
+    }
 
+    fail first
+  }
+}
+
+// Whether a site on the loop has a link with capacity left over that's too small for a lane. With
+// smaller lanes it would have a spare one, which is often all that a loop needs.
+fn is_rounded_near(network: Network, found: Loop, parts: Size) -> Bool {
+  sites = Set.of(found.links.map(link => network.links[link].from))
+  network.links.any(link => sites.has(link.from) and i128(link.capacity) * parts % network.rate > 0)
+}
+
+fn search(network: Network, parts: Size, max_retries: u16) -> Design {
+  claim never fails Refusal.over_capacity(_)
+
+  retries = u16(min(max_retries, max_retried_paths / parts))
+  routed = routing.route_all(network, parts, retries) catch found { fail Refusal.looped(found) }
   solution = multipliers.choose(network, routed) catch found { fail Refusal.crowded(found) }
   compact(parts, routed.wiring.order(), solution)
 }
