@@ -86,6 +86,17 @@ fn run(options: Options) {
 
   claim if succeeds { print returned _ }
 
+  // The last table reports on the sample that was read, pushed through that same design.
+  claim before drill.run(network, design, sample) {
+    planner.plan(network, _) returned design and read_sample returned sample
+  }
+
+  claim before report.drill_table(network, size, outcomes) {
+    any read_sample returned sample {
+      size == sample.size and drill.run(network, _, sample) returned outcomes
+    }
+  }
+
   // Capacity is blamed exactly when the plan found bottlenecks.
   claim (fails Stop { outcome: :over_capacity, .. }) == (planner.plan failed :over_capacity(_))
 

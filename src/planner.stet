@@ -36,6 +36,9 @@ pub fn plan(network: Network, max_parts: PartLimit = default_max_parts) -> Desig
     found.size > 0 and every bottleneck in found { capacity.is_real(network, bottleneck) }
   }
 
+  claim (fails Refusal.over_capacity(_))
+    == (any capacity.bottlenecks(given) returned found { given == network and found.size > 0 })
+
   claim if succeeds { promises.stays_within_capacity(network, result) }
   claim if succeeds { promises.relays_use_what_arrives(network, result) }
   claim if succeeds { promises.receivers_use_what_arrives(network, result) }
