@@ -22,7 +22,7 @@ There's one statement on each line, in any order, and `#` starts a comment. Give
     fail out back                      # these are down together
     END
 
-The rate and the capacities are whole numbers, in any one unit. A two-way cable is two links, which you'd list in the same `fail`. That map prints:
+The rate and the capacities are whole numbers, in any one unit. A two-way cable is two links, which you'd list in the same `fail`. If one of them might also fail alone, list that too, because a case's table can give wrong bytes when only some of its links are down. That map prints:
 
     Rate 20 from mainland to 1 receiver, with 3 listed failures.
     The stream goes in equal parts x1 to x2. LINK.N is a lane of a link, the size of one part.
@@ -65,7 +65,7 @@ The stream is split into equal parts, and each link into lanes of that size. In 
 
 There are three reasons for a 3:
 - **The stream would need more than 256 parts.** That happens when the rate uses nearly all of unevenly sized links. Links of 155 and 622 need 777 parts for a rate of 777, and 5 for a rate of 775. The message gives the highest rate that's within the limit. `--max-parts N` sets another limit, but the tables and the memory grow with the square of the number of parts, and the time with its cube.
-- **A mixture would feed into itself.** Maps may have loops. Routes are laid again to avoid this, and the stream goes in more parts if that frees a lane. But sometimes it can't be avoided, as in maps/one-way-ring.map, which is completely full. The message names the loop. The search can also miss a way that exists, and may find it if the `receiver` or `fail` lines are in another order.
+- **A mixture would feed into itself.** Maps may have loops. Routes are laid again to avoid this, and the stream goes in more parts if that frees a lane. But sometimes it can't be avoided, as in maps/one-way-ring.map, which is completely full. The message names the loop. A stream that's split further for this may circle the loop once for each part within a round, which adds delay. The search can also miss a way that exists, and may find it if the `receiver` or `fail` lines are in another order.
 - **The 256 byte values ran out.** That takes more than 255 pairs of a receiver and a case on one lane, and in practice it has taken thousands. Sixteen parallel links of which any eight may fail are enough. So was a mesh of 50 sites and 200 two-way cables, with 49 receivers and no capacity to spare.
 
 On four cores, a map of 100 sites, 33 receivers and 200 failures takes about 0.1 s, and pushing 1 GB through the six cases of maps/islands.map takes 1.5 s. The sample is held in memory.
@@ -76,7 +76,8 @@ Maximum flows find any bottleneck, and the fewest parts (src/capacity.stet). Eac
 ## What's proved, and what's tested
 It's **proved** that:
 - A map that's read has every link, capacity, receiver and failure in its text, in their order, with its source and rate, and nothing else. No statement is skipped, and case 0 has no failure (src/wording.stet).
-- Tables are printed only from the design that was accepted for that map, so a refusal prints none. Capacity is blamed exactly when bottlenecks were found (`run` in src/main.stet).
+- Tables are printed only from the design that was accepted for that map, so a refusal prints none. The last table reports on your sample, pushed through that design. Capacity is blamed exactly when bottlenecks were found (`run` in src/main.stet, and `plan` in src/planner.stet).
+- The search never tries more parts than the limit, and its retries around a loop are limited by the number of parts. No running time is proved.
 
 The search isn't proved. Its answer is **checked on every run**, and the program panics if a check fails. It's **proved** that what passes those checks has these properties (src/promises.stet, and `is_real` in src/capacity.stet):
 - Every receiver decodes every possible stream exactly, with no failure and in each listed one, from a single set of relay rules.
@@ -85,11 +86,11 @@ The search isn't proved. Its answer is **checked on every run**, and the program
 - A refusal for capacity names at least one bottleneck, for a receiver and a case of the map. Its links add up to less than the rate, and every working path to that receiver goes through one of them.
 
 The proofs start at the map's bytes, and stop where a design or a refusal is turned into text. None of them says that any map is accepted. These are **only tested**:
-- That a well-formed map is read at all, and which mistakes are refused. Generated maps are written with awkward names, spacing and comments, and read back.
+- That a well-formed map is read at all, and which mistakes are refused. Generated maps are written with awkward names, spacing and comments, and read back. Odd line breaks, and names that look the same, are tried too, since the proof only sees bytes and lines that end with LF.
 - The text of the tables. A separate reader follows the printed tables on generated maps, checks the loads, cuts the links that the last table names for each case, and sends bytes through.
 - The text of a refusal, and the exit codes. Bottlenecks are read back from the message on generated maps, and each reason for a 3 is reached from one map.
 - That the multiplication which the proofs use is that of GF(256) modulo 0x11d. Every pair of bytes is tried.
-- That a map with the capacity and no loops is accepted, that every bottleneck is found, and that the parts are the fewest. These are compared with brute force on small generated maps.
-- That a map of two-way cables is accepted if it has the capacity, when each cable has the same capacity both ways and any one may be cut. This is tried on generated maps of up to 30 sites with nothing to spare, and on a few larger ones. It isn't guaranteed, since either reason for a 3 could still apply.
+- That a small map with the capacity and no loops is accepted, that every bottleneck is found, that the parts are the fewest, and that the rate which is offered is the highest. These are compared with brute force on small generated maps.
+- That a map of two-way cables is accepted if it has the capacity, when each cable has the same capacity both ways and any one may be cut. This is tried on generated maps of up to 30 sites with nothing to spare, and on a few larger ones. It isn't guaranteed, since any reason for a 3 could still apply.
 - That a small one-way ring is only refused if it has to be, by brute force, and that a plain ring with room to spare is accepted.
 - The vector code that pushes the sample, which is compared with a plain version.
