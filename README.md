@@ -76,8 +76,8 @@ Maximum flows find any bottleneck, and the fewest parts (src/capacity.stet). Eac
 ## What's proved, and what's tested
 It's **proved** that:
 - A map that's read has every link, capacity, receiver and failure in its text, in their order, with its source and rate, and nothing else. No statement is skipped, and case 0 has no failure (src/wording.stet).
-- Tables are printed only from the design that was accepted for that map, so a refusal prints none. The last table reports on your sample, pushed through that design. Capacity is blamed exactly when bottlenecks were found (`run` in src/main.stet, and `plan` in src/planner.stet).
-- The search never tries more parts than the limit, and its retries around a loop are limited by the number of parts. No running time is proved.
+- Tables are printed only from the design that was accepted for that map, so a refusal prints none. The last table reports on the sample that was read, pushed through that design. Capacity is blamed exactly when bottlenecks were found (`run` in src/main.stet, and `plan` in src/planner.stet).
+- The search never tries more parts than the limit, and it's allowed fewer retries around a loop when there are many parts. No running time is proved.
 
 The search isn't proved. Its answer is **checked on every run**, and the program panics if a check fails. It's **proved** that what passes those checks has these properties (src/promises.stet, and `is_real` in src/capacity.stet):
 - Every receiver decodes every possible stream exactly, with no failure and in each listed one, from a single set of relay rules.
@@ -93,4 +93,4 @@ The proofs start at the map's bytes, and stop where a design or a refusal is tur
 - That a small map with the capacity and no loops is accepted, that every bottleneck is found, that the parts are the fewest, and that the rate which is offered is the highest. These are compared with brute force on small generated maps.
 - That a map of two-way cables is accepted if it has the capacity, when each cable has the same capacity both ways and any one may be cut. This is tried on generated maps of up to 30 sites with nothing to spare, and on a few larger ones. It isn't guaranteed, since any reason for a 3 could still apply.
 - That a small one-way ring is only refused if it has to be, by brute force, and that a plain ring with room to spare is accepted.
-- The vector code that pushes the sample, which is compared with a plain version.
+- Reading the sample, and the vector code that pushes it, which is compared with a plain version.

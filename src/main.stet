@@ -72,8 +72,8 @@ fn print(text: Str) {
 
 fn run(options: Options) {
   // The plan is for the map that was read, and the tables are for that map and that plan's design.
-  claim before planner.plan(planned, _) {
-    any read_map returned network { network == planned }
+  claim before planner.plan(planned, max_parts) {
+    max_parts == options.max_parts and any read_map returned network { network == planned }
   }
 
   claim before report.tables(network, design) { planner.plan(network, _) returned design }
