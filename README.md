@@ -27,6 +27,7 @@ The rate and the capacities are whole numbers, in any one unit. A two-way cable 
     Rate 20 from mainland to 1 receiver, with 3 listed failures.
     The stream goes in equal parts x1 to x2. LINK.N is a lane of a link, the size of one part.
     Multipliers are hex bytes in GF(256) modulo 0x11d, + is XOR, and a failed link gives 0.
+    A round takes at most 2 hops.
 
     Relay rules, the same in every case
       relay      load  lane     sends
@@ -54,6 +55,8 @@ The rate and the capacities are whole numbers, in any one unit. A two-way cable 
          3           2              1/1  fail out back
 
 The stream is split into equal parts, and each link into lanes of that size. In each round the source takes one byte of each part, and each lane carries one byte. Here, if `north` is cut, skye works out `x1` from `south` and `back`.
+
+The hops show the delay. A lane whose rule names no lane has one hop, and any other has one more than the most among the lanes in its rule. The number that's printed is the most among all the lanes. It can be far more than the number of sites: a one-way ring of 8, with a rate of 9,953 on links of 10,000, takes 2,052.
 
 | Exit code | Meaning |
 |-|-|
@@ -87,7 +90,7 @@ The search isn't proved. Its answer is **checked on every run**, and the program
 
 The proofs start at the map's bytes, and stop where a design or a refusal is turned into text. None of them says that any map is accepted. These are **only tested**:
 - That a well-formed map is read at all, and which mistakes are refused. Generated maps are written with awkward names, spacing and comments, and read back. Odd line breaks, and names that look the same, are tried too, since the proof only sees bytes and lines that end with LF.
-- The text of the tables. A separate reader follows the printed tables on generated maps, checks the loads, cuts the links that the last table names for each case, and sends bytes through.
+- The text of the tables. A separate reader follows the printed tables on generated maps, checks the loads, counts the hops, cuts the links that the last table names for each case, and sends bytes through.
 - The text of a refusal, and the exit codes. Bottlenecks are read back from the message on generated maps, and each reason for a 3 is reached from one map.
 - That the multiplication which the proofs use is that of GF(256) modulo 0x11d. Every pair of bytes is tried.
 - That a small map with the capacity and no loops is accepted, that every bottleneck is found, that the parts are the fewest, and that the rate which is offered is the highest. These are compared with brute force on small generated maps.

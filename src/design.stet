@@ -27,3 +27,14 @@ pub fn Decoder.table(self, case: Size) -> read Table { @tables[@table_for_case[c
 
 // How many lanes the design puts on a link.
 pub fn Design.lanes_on(self, link: LinkId) -> Int { @rules.count(rule => rule.link == link) }
+
+// The most lanes that a round passes through, one after another. A lane has one hop more than the
+// most among the signals in its rule, and the stream's own parts have none.
+pub fn Design.hops(self) -> Int {
+  var hops = List.filled(@parts, 0)
+  for rule in @rules {
+    hops.push(1 + (rule.terms.map(term => hops[term.signal]).max() else 0))
+  }
+
+  hops.max() else 0
+}

@@ -13,6 +13,7 @@ data CaseRow { number: Int, dark_lanes: Int, exact: Text, failed: List<Text> }
 data Printed {
   summary: Text = "",
   parts: Int = 0,
+  delay: Text = "",
   relays: List<Equation> = [],
   loads: Map<Text, Text> = Map(),                      // by link, such as "7/10"
   decoding: Map<(Text, Int), List<Equation>> = Map(),  // by receiver and case
@@ -23,6 +24,7 @@ pub fn expect_tables_work(map: Sketch, output: Str, edit rng: random.Rng) {
   printed = read_tables(output)
   expect_summary(map, printed.summary)
   expect_loads(map, printed)
+  expect_delay(printed)
 
   failures = [List<Text>()] + map.failures
   expect printed.cases.map(case => case.failed) == failures
@@ -61,6 +63,20 @@ fn expect_loads(map: Sketch, printed: Printed) {
   }
 }
 
+// In each hop, every lane is sent that isn't waiting for another.
+fn expect_delay(printed: Printed) {
+  var waiting = copy printed.relays, hops = 0
+  while not waiting.is_empty() {
+    unsent = Set.of(waiting.map(rule => rule.name))
+    waiting.retain(rule => rule.terms.any(((_, signal)) => unsent.has(signal)))
+    expect waiting.size < unsent.size
+    hops += 1
+  }
+
+  noun = if hops == 1 { "hop" } else { "hops" }
+  expect printed.delay == "A round takes at most {hops.with_commas()} {noun}."
+}
+
 // A blank line separates the sections: the summary, the relays, each receiver, and the cases.
 fn read_tables(output: Str) -> Printed {
   sections = output.split_text("\n\n").map(section => section.lines())
@@ -73,8 +89,9 @@ fn read_tables(output: Str) -> Printed {
 }
 
 fn Printed.read_summary(edit self, lines: [Str]) {
-  expect lines.size == 3 and lines[2].contains("GF(256) modulo 0x11d")
+  expect lines.size == 4 and lines[2].contains("GF(256) modulo 0x11d")
   @summary = lines[0]
+  @delay = lines[3]
   @parts = match lines[1].cut('.').0.words().list()[..] {
     ["The", "stream", "goes", "in", "one", "part,", "x1"] => 1
     ["The", "stream", "goes", "in", "equal", "parts", "x1", "to", last] => number(last[1..])

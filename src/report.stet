@@ -24,6 +24,7 @@ fn summary(network: Network, design: Design) -> Text {
     Rate {network.rate} from {network.sites[network.source]} to {receivers}, with {failures}.
     The stream goes in {parts}. LINK.N is a lane of a link, the size of one part.
     Multipliers are hex bytes in GF(256) modulo 0x11d, + is XOR, and a failed link gives 0.
+    A round takes at most {design.hops().with_noun("hop", "hops")}.
 
     """
 }

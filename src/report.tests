@@ -15,6 +15,7 @@ test "the tables of a design that was worked by hand" {
     Rate 2 from a to 1 receiver, with 2 listed failures.
     The stream goes in equal parts x1 to x2. LINK.N is a lane of a link, the size of one part.
     Multipliers are hex bytes in GF(256) modulo 0x11d, + is XOR, and a failed link gives 0.
+    A round takes at most 2 hops.
 
     Relay rules, the same in every case
       relay  load  lane    sends
@@ -54,6 +55,12 @@ test "the printed tables restore the stream on the sample maps" (seed: u32) {
 test "the printed tables restore the stream on generated maps" (seed: u32, has_loops: Bool) {
   network = samples.within_capacity(samples.random_network(seed, has_loops))
   expect_printed_tables_work(network, seed)
+}
+
+test "a round that circles a ring counts the hops of every lap" {
+  network = samples.ring(8, 8, [10])
+  expect tables(network, planner.plan(network)).contains("\nA round takes at most 36 hops.\n")
+  expect_printed_tables_work(network, 0)
 }
 
 test "the last table counts a receiver that went wrong" {

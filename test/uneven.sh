@@ -63,3 +63,15 @@ echo "a full ring is refused promptly, though its stream goes in many parts"
 ring 10 255 127 128 > ring.map
 expect_exit 3 ring.map
 grep -q 'would feed into itself' err
+
+echo "a nearly full ring is accepted, and its delay is shown"
+{
+  printf 'source hub\nrate 9953\nfail near\nfail far\n'
+  printf 'link near hub -> s0 9953\nlink far hub -> s4 9953\n'
+  for site in $(seq 0 7); do
+    echo "receiver s$site"
+    echo "link l$site s$site -> s$(((site + 1) % 8)) 10000"
+  done
+} > slow.map
+expect_exit 0 slow.map
+[ "$(sed -n 4p out)" = 'A round takes at most 2,052 hops.' ]
