@@ -80,6 +80,7 @@ Maximum flows find any bottleneck, and the fewest parts (src/capacity.stet). Eac
 It's **proved** that:
 - A map that's read has every link, capacity, receiver and failure in its text, in their order, with its source and rate, and nothing else. No statement is skipped, and case 0 has no failure (src/wording.stet).
 - Tables are printed only from the design that was accepted for that map, so a refusal prints none. The last table reports on the sample that was read, pushed through that design. Capacity is blamed exactly when bottlenecks were found (`run` in src/main.stet, and `plan` in src/planner.stet).
+- The number of hops that's worked out for a design is the length of its longest chain of lanes, where each is in the rule of the next (src/design.stet). That the printed number matches the printed rules is only tested.
 - The search never tries more parts than the limit, and it's allowed fewer retries around a loop when there are many parts. No running time is proved.
 
 The search isn't proved. Its answer is **checked on every run**, and the program panics if a check fails. It's **proved** that what passes those checks has these properties (src/promises.stet, and `is_real` in src/capacity.stet):

@@ -31,10 +31,28 @@ pub fn Design.lanes_on(self, link: LinkId) -> Int { @rules.count(rule => rule.li
 // The most lanes that a round passes through, one after another. A lane has one hop more than the
 // most among the signals in its rule, and the stream's own parts have none.
 pub fn Design.hops(self) -> Int {
+  // Some chain of lanes is that long, and none is longer.
+  claim result == 0 or any signal in 0..@parts + @rules.size { ends_chain(self, signal, result) }
+  claim every signal: Int { not ends_chain(self, signal, result + 1) }
+
   var hops = List.filled(@parts, 0)
-  for rule in @rules {
+  for lane, rule in @rules {
+    invariant hops.size == @parts + lane
+    invariant every signal in 0..hops.size {
+      every length: Int { ends_chain(self, signal, length) == (length <= hops[signal]) }
+    }
+
     hops.push(1 + (rule.terms.map(term => hops[term.signal]).max() else 0))
   }
 
   hops.max() else 0
+}
+
+// Whether this signal ends a chain of that many lanes, each of which is in the rule of the next.
+spec fn ends_chain(design: Design, signal: Int, lanes: Int) -> Bool {
+  decreases lanes
+
+  if lanes <= 0 { return true }
+  rule = design.rules.get(signal - design.parts) else return false
+  lanes == 1 or any term in rule.terms { ends_chain(design, term.signal, lanes - 1) }
 }
