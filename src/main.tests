@@ -5,6 +5,17 @@ import ./installer
 import ./samples { butterfly_text, islands_text, ring_text }
 import ./sketch { Sketch }
 
+// The links x and y lead on from the receiver, so no design needs them.
+const spur_text = """
+  source hub
+  rate 10
+  receiver skye
+  link a hub -> skye 10
+  link x skye -> cape 10
+  link y cape -> rock 10
+
+  """
+
 fn with_tool(scene: fn()) {
   scenarios.run(main, autostart: false, () => {
     write_file("butterfly.map", butterfly_text)
@@ -39,6 +50,14 @@ test "a sample is pushed through each case" with scenarios {
     expect run_command("butterfly.map").stdout.contains("Sample of 65,536 bytes")
     expect run_command("butterfly.map --sample x")
       == CommandResult { exit_code: 2, stderr: "cablecut: \"x\": no such file or folder\n" }
+  })
+}
+
+test "an empty sample exits with 2" with scenarios {
+  with_tool(() => {
+    write_file("none.bin", "")
+    expect run_command("- --sample none.bin", input: spur_text)
+      == CommandResult { exit_code: 2, stderr: "cablecut: none.bin: the sample is empty\n" }
   })
 }
 
