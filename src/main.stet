@@ -97,6 +97,9 @@ fn run(options: Options) {
     }
   }
 
+  // No receiver is shown as exact unless something was pushed through to it.
+  claim before report.drill_table(_, size, _) { size > 0 }
+
   // Capacity is blamed exactly when the plan found bottlenecks.
   claim (fails Stop { outcome: :over_capacity, .. }) == (planner.plan failed :over_capacity(_))
 
