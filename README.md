@@ -62,7 +62,7 @@ The hops show the delay. A lane whose rule names no lane has one hop, and any ot
 |-|-|
 | 0 | The design was accepted. |
 | 1 | The demand is beyond capacity. Each receiver and failure that's short is listed, with the bottleneck links. |
-| 2 | The command line or the map has a mistake, or a file can't be read. |
+| 2 | The command line or the map has a mistake, a file can't be read, or the sample is empty. |
 | 3 | The capacity is there, but no design was found. |
 | 4 | The output couldn't be written. |
 
@@ -79,7 +79,7 @@ Maximum flows find any bottleneck, and the fewest parts (src/capacity.stet). Eac
 ## What's proved, and what's tested
 It's **proved** that:
 - A map that's read has every link, capacity, receiver and failure in its text, in their order, with its source and rate, and nothing else. No statement is skipped, and case 0 has no failure (src/wording.stet).
-- Tables are printed only from the design that was accepted for that map, so a refusal prints none. The last table reports on the sample that was read, pushed through that design. Capacity is blamed exactly when bottlenecks were found (`run` in src/main.stet, and `plan` in src/planner.stet).
+- Tables are printed only from the design that was accepted for that map, so a refusal prints none. The last table reports on the sample that was read, pushed through that design, and that sample is never empty. Capacity is blamed exactly when bottlenecks were found (`run` in src/main.stet, and `plan` in src/planner.stet).
 - The number of hops that's worked out for a design is the length of its longest chain of lanes, where each is in the rule of the next (src/design.stet). That the printed number matches the printed rules is only tested.
 - The search never tries more parts than the limit, and it's allowed fewer retries around a loop when there are many parts. No running time is proved.
 

@@ -53,9 +53,15 @@ fn read_map(file: cli.FileOrDash) -> Network {
 
 fn read_sample(file: cli.File?) -> List<u8> {
   if file is some(named) {
-    return io.reader(named.path()).read_all() catch e {
+    sample = io.reader(named.path()).read_all() catch e {
       fail Stop { outcome: :bad_input, message: "{e}" }
     }
+
+    if sample.is_empty() {
+      fail Stop { outcome: :bad_input, message: "{named.text()}: the sample is empty" }
+    }
+
+    return sample
   }
 
   var rng = random.new(0)
