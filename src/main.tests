@@ -61,6 +61,39 @@ test "an empty sample exits with 2" with scenarios {
   })
 }
 
+// If b and c carry the same bytes, a plain sum of them on d is always zero.
+test "the stream survives when just one cable of a trench is cut" (seed: u32) with scenarios {
+  map = """
+    source hub
+    rate 10
+    receiver skye
+    link a hub -> skye 10
+    link b hub -> cape 10
+    link c hub -> cape 10
+    link d cape -> skye 10
+    fail a b
+    fail a c
+    """
+
+  with_tool(() => {
+    var rng = random.new(seed)
+    output = run_command("-", input: map).stdout
+    expect output.ends_with("""
+           0           0              1/1  no failure
+           1           2              1/1  fail a b
+           2           2              1/1  fail a c
+           3           1              1/1  fail a
+           4           1              1/1  fail b
+           5           1              1/1  fail c
+
+      """)
+
+    expect output.lines()[0].ends_with("with 2 listed failures and 3 partial failures.")
+    expect output.lines()[3] == "A round takes at most 2 hops."
+    installer.expect_tables_work(Sketch.of(map_file.parse(map)), output, edit rng)
+  })
+}
+
 test "a map that's missing or has a mistake exits with 2" with scenarios {
   with_tool(() => {
     expect run_command("x")
