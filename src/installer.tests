@@ -22,11 +22,12 @@ data Printed {
 
 pub fn expect_tables_work(map: Sketch, output: Str, edit rng: random.Rng) {
   printed = read_tables(output)
-  expect_summary(map, printed.summary)
+  partial = map.partial_failures()
+  expect_summary(map, partial.size, printed.summary)
   expect_loads(map, printed)
   expect_delay(printed)
 
-  failures = [List<Text>()] + map.failures
+  failures = [List<Text>()] + map.failures + partial
   expect printed.cases.map(case => case.failed) == failures
   expect printed.cases.map(case => case.number) == List.filled_by(failures.size, number => number)
   expect printed.decoding.size == map.receivers.size * failures.size
@@ -44,11 +45,14 @@ pub fn expect_tables_work(map: Sketch, output: Str, edit rng: random.Rng) {
   }
 }
 
-fn expect_summary(map: Sketch, summary: Str) {
-  ["Rate", rate, "from", source, "to", receivers, _, "with", failures, "listed", _] =
-    summary.words().list()[..] else panic("{summary}")
-  expect (number(rate), source) == (map.rate, map.source)
-  expect (number(receivers), number(failures)) == (map.receivers.size, map.failures.size)
+fn expect_summary(map: Sketch, partial_count: Int, summary: Str) {
+  receivers = map.receivers.size.with_noun("receiver")
+  var failures = map.failures.size.with_noun("listed failure")
+  if partial_count > 0 {
+    failures.add(" and {partial_count.with_noun("partial failure")}")
+  }
+
+  expect summary == "Rate {map.rate} from {map.source} to {receivers}, with {failures}."
 }
 
 // A load is the least whole amount that holds the link's lanes. A link with none isn't listed.

@@ -32,6 +32,7 @@ pub fn plan(network: Network, max_parts: PartLimit = default_max_parts) -> Desig
   claim before search(_, parts, _) { parts <= max_parts }
   claim before routing.route_all(_, parts, retries) { parts * retries <= max_retried_paths }
   claim if succeeds { promises.restores_every_stream(network, result) }
+  claim if succeeds { promises.survives_partial_failures(network, result) }
   claim if fails Refusal.over_capacity(found) {
     found.size > 0 and every bottleneck in found { capacity.is_real(network, bottleneck) }
   }

@@ -64,6 +64,26 @@ pub spec fn restores_every_stream(network: Network, design: Design) -> Bool {
   every index in 0..network.cases.size { restores_every_round(design, index, network.cases[index]) }
 }
 
+// Whichever links of one listed failure are down, there's a case for just those links, and its
+// tables give every receiver the exact stream.
+pub spec fn survives_partial_failures(network: Network, design: Design) -> Bool {
+  every listed in network.cases {
+    every down: Case {
+      if is_within(down, listed) {
+        any index, case in network.cases {
+          has_same_links(case, down) and restores_every_round(design, index, down)
+        }
+      }
+    }
+  }
+}
+
+pub spec fn is_within(part: Case, whole: Case) -> Bool {
+  every link in part.failed { whole.failed.has(link) }
+}
+
+pub spec fn has_same_links(a: Case, b: Case) -> Bool { is_within(a, b) and is_within(b, a) }
+
 pub spec fn restores_every_round(design: Design, index: Int, case: Case) -> Bool {
   every round: [u8] {
     if round.size == design.parts { restores(design, index, case, round) }

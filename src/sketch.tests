@@ -30,6 +30,27 @@ pub fn Sketch.of(network: Network) -> Sketch {
   }
 }
 
+// Some but not all of the links of a failure: by failure, then by size, then by the links' places
+// in it. A set of links that's already a case is skipped.
+pub fn Sketch.partial_failures(self) -> List<List<Text>> {
+  var found = List<List<Text>>()
+  for failure in @failures {
+    places = List.filled_by(failure.size, place => place)
+    choices = List.filled_by(1 << failure.size, bits => places.filter(at => (bits >> at) & 1 == 1))
+    for size in 1..failure.size {
+      for chosen in choices.filter(choice => choice.size == size).sorted() {
+        links = chosen.map(place => failure[place])
+        if @failures.any(case => are_same(case, links)) { continue }
+        if not found.any(case => are_same(case, links)) { found.push(links) }
+      }
+    }
+  }
+
+  found
+}
+
+fn are_same(a: [Text], b: [Text]) -> Bool { a.size == b.size and a.all(link => b.has(link)) }
+
 // Whether any path leads from the source to the site without using the closed links.
 pub fn Sketch.reaches(self, site: Str, closed: [Text]) -> Bool {
   reached = graph.reachable([@source], from => {
