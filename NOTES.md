@@ -1,10 +1,10 @@
 # Notes
 
 ## Open questions
-- **Does listing `fail a b` also ask to survive `a` alone?** We assume not. Only the listed cases, and the case with no failure, are promised. If just `a` fails, the table for `a b` can give wrong bytes with no warning, as it did on about half of the two-way maps that were tried. The alternative is to add a case for every part of each failure, which needs no more capacity but many more tables.
+- **Is a `fail` line of more than 10 links refused even if every part of it has a line of its own?** We assume so, though no case would be added. It takes at least 2,047 lines, and `--listed-only` then loses nothing.
 
 ## Rules that must always hold
-1. If my design is accepted, every receiver gets the exact stream back, with no failure and in every failure that I listed.
+1. If my design is accepted, every receiver gets the exact stream back, with no failure and in every failure that I listed. Unless I give `--listed-only`, it does so whichever links of one listed failure are down.
 2. A relay has one set of rules for all cases, and they use only what has reached that relay in the same round.
 3. No link carries more than its capacity.
 4. If I ask for more than the links can carry, I'm refused, and the links that I'm shown really are the bottleneck.
@@ -22,8 +22,10 @@
 - A line ends with LF or CR LF. Any other line break within it is a mistake, even in a comment.
 - A rate or a capacity is from 1 to 4,294,967,295.
 - Two sites may be joined by several links. A link can't end where it starts, and the source can't be a receiver. A receiver may also relay.
-- Case 0 is the one with no failure, and the others are numbered in the order of their `fail` lines.
-- If a receiver is short of capacity with nothing failed, only that case is listed for it.
+- Case 0 is the one with no failure, and the listed ones are numbered in the order of their `fail` lines. Partial failures follow: by `fail` line, then fewest links first, then by their links' places in that line, the first link deciding first. Their links are shown in that line's order, and a set of links that's already a case, in any order, is skipped.
+- The first line counts the partial failures that were added, if there are any.
+- A mistake in the map comes first, then a sample that's empty or can't be read, then a refusal for capacity, then a failure of more than 10 links, and then the other reasons for exit 3.
+- If a receiver is short of capacity with nothing failed, only that case is listed for it. A partial failure is never listed.
 - The stream goes in the fewest parts for which whole lanes are enough. If no design is found for those, twice as many are tried, within the limit. The doubling then goes on, with only 30 retries each time, as long as a loop is in the way and whole lanes leave some capacity unused on a link out of its sites.
 - The search around loops gives up once it has met more than 10,000 through any one link, or 100,000 divided by the number of parts if that's less. The loop that's named is one lap of the one that it met most often there.
 - A link's load is rounded up to a whole unit. A link that the design doesn't need isn't in the tables.

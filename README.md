@@ -1,6 +1,6 @@
 # cablecut
 
-Designs fixed mixing rules for a small network of one-way links, so that every receiver survives the link failures that you list, without rerouting or resending. Relays follow the same rules whatever has failed. A receiver only switches to another decoding table.
+Designs fixed mixing rules for a small network of one-way links, so that every receiver survives the link failures that you list, or any part of one, without rerouting or resending. Relays follow the same rules whatever has failed. A receiver only switches to another decoding table.
 
     stet build -o tmp/cablecut
     tmp/cablecut maps/islands.map
@@ -22,9 +22,9 @@ There's one statement on each line, in any order, and `#` starts a comment. Give
     fail out back                      # these are down together
     END
 
-The rate and the capacities are whole numbers, in any one unit. A two-way cable is two links, which you'd list in the same `fail`. If one of them might also fail alone, list that too, because a case's table can give wrong bytes when only some of its links are down. That map prints:
+The rate and the capacities are whole numbers, in any one unit. A two-way cable is two links, which you'd list in the same `fail`. That map prints:
 
-    Rate 20 from mainland to 1 receiver, with 3 listed failures.
+    Rate 20 from mainland to 1 receiver, with 3 listed failures and 2 partial failures.
     The stream goes in equal parts x1 to x2. LINK.N is a lane of a link, the size of one part.
     Multipliers are hex bytes in GF(256) modulo 0x11d, + is XOR, and a failed link gives 0.
     A round takes at most 2 hops.
@@ -37,7 +37,7 @@ The rate and the capacities are whole numbers, in any one unit. A two-way cable 
       reef      10/10  back.1   = out.1
 
     Decoding at skye
-      cases 0, 3
+      cases 0, 3-5
         x1 = north.1
         x2 = north.1 + south.1
       case 1
@@ -53,8 +53,14 @@ The rate and the capacities are whole numbers, in any one unit. A two-way cable 
          1           1              1/1  fail north
          2           1              1/1  fail south
          3           2              1/1  fail out back
+         4           1              1/1  fail out
+         5           1              1/1  fail back
 
 The stream is split into equal parts, and each link into lanes of that size. In each round the source takes one byte of each part, and each lane carries one byte. Here, if `north` is cut, skye works out `x1` from `south` and `back`.
+
+A partial failure is some, but not all, of the links of one `fail` line, such as one cable of a trench. Each is a case like any other, and they follow the listed ones. Links from different lines aren't combined.
+
+`--listed-only` leaves out the partial failures. **A case's table can then give wrong bytes when only some of its links are down,** so if a link might also fail alone, list that too.
 
 The hops show the delay. A lane whose rule names no lane has one hop, and any other has one more than the most among the lanes in its rule. The number that's printed is the most among all the lanes. It can be far more than the number of sites: a one-way ring of 8, with a rate of 9,953 on links of 10,000, takes 2,052.
 
@@ -66,15 +72,16 @@ The hops show the delay. A lane whose rule names no lane has one hop, and any ot
 | 3 | The capacity is there, but no design was found. |
 | 4 | The output couldn't be written. |
 
-There are three reasons for a 3:
+There are four reasons for a 3:
+- **A `fail` line has more than 10 links.** Ten make 1,022 partial failures, and each further link doubles that. The message shows the first such line. `--listed-only` lifts the limit.
 - **The stream would need more than 256 parts.** That happens when the rate uses nearly all of unevenly sized links. Links of 155 and 622 need 777 parts for a rate of 777, and 5 for a rate of 775. The message gives the highest rate that's within the limit. `--max-parts N` sets another limit, but the tables and the memory grow with the square of the number of parts, and the time with its cube.
 - **A mixture would feed into itself.** Maps may have loops. Routes are laid again to avoid this, and the stream goes in more parts if that frees a lane. But sometimes it can't be avoided, as in maps/one-way-ring.map, which is completely full. The message names the loop. A stream that's split further for this may circle the loop once for each part within a round, which adds delay. The search can also miss a way that exists, and may find it if the `receiver` or `fail` lines are in another order.
-- **The 256 byte values ran out.** That takes more than 255 pairs of a receiver and a case on one lane, and in practice it has taken thousands. Sixteen parallel links of which any eight may fail are enough. So was a mesh of 50 sites and 200 two-way cables, with 49 receivers and no capacity to spare.
+- **The 256 byte values ran out.** That takes more than 255 pairs of a receiver and a case on one lane, and in practice it has taken thousands. Partial failures count as cases here. Sixteen parallel links of which any eight may fail are enough. So was a mesh of 50 sites and 200 two-way cables, with 49 receivers and no capacity to spare.
 
 On four cores, a map of 100 sites, 33 receivers and 200 failures takes about 0.1 s, and pushing 1 GB through the six cases of maps/islands.map takes 1.5 s. The sample is held in memory.
 
 ## How it works
-Maximum flows find any bottleneck, and the fewest parts (src/capacity.stet). Each receiver gets separate paths for each case (paths), which are laid on shared lanes (wiring, routing). Multipliers are chosen lane by lane, so that each receiver's mixtures stay independent in each case (multipliers). A separate check then accepts the design (check), and vector code pushes the sample through it (drill).
+Maximum flows find any bottleneck, and the fewest parts (src/capacity.stet). Each receiver gets separate paths for each listed case (paths), which are laid on shared lanes (wiring, routing). The same paths serve the partial failures (partial). Multipliers are chosen lane by lane, so that each receiver's mixtures stay independent in each case (multipliers). A separate check then accepts the design (check), and vector code pushes the sample through it (drill).
 
 ## What's proved, and what's tested
 It's **proved** that:

@@ -51,7 +51,7 @@ fn decoders_are_local(network: Network, design: Design) -> Bool {
   if design.decoders.size != network.receivers.size { return false }
   for index, decoder in design.decoders {
     site = network.receivers[index]
-    if decoder.table_for_case.size != network.cases.size { return false }
+    if decoder.table_for_case.size != design.cases.size { return false }
     if not decoder.table_for_case.all(number => number < decoder.tables.size) { return false }
     if not decoder.tables.all(table => table.rows.all(row => are_at(network, design, row, site))) {
       return false
@@ -79,7 +79,8 @@ fn restores_stream(network: Network, design: Design) -> Bool {
   require design.parts > 0
   claim if result { promises.restores_every_stream(network, design) }
 
-  for index, case in network.cases {
+  if design.cases.first_items(network.cases.size) != network.cases { return false }
+  for index, case in design.cases {
     if not restores_case(design, index, case) { return false }
   }
 

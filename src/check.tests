@@ -16,6 +16,9 @@ type Flaw =
   | table_for_another_case
   | unknown_table
   | missing_case
+  | listed_case_left_out
+  | listed_case_replaced
+  | added_case_not_restored
   | missing_row
   | missing_receiver
   | no_parts
@@ -34,6 +37,15 @@ test "a design with a flaw isn't accepted" {
     :table_for_another_case => design.decoders[0].table_for_case[2] = 0
     :unknown_table => design.decoders[0].table_for_case[2] = 3
     :missing_case => design.decoders[0].table_for_case.truncate(2)
+    :listed_case_left_out => {
+      design.cases.truncate(2)
+      design.decoders[0].table_for_case.truncate(2)
+    }
+    :listed_case_replaced => design.cases[2].failed.clear()
+    :added_case_not_restored => {
+      design.cases.push(Case { failed: [2] })
+      design.decoders[0].table_for_case.push(1)
+    }
     :missing_row => design.decoders[0].tables[2].rows.truncate(1)
     :missing_receiver => design.decoders.clear()
     :no_parts => {

@@ -2,7 +2,7 @@
 //
 // The stream is split into equal parts, and each link into lanes that are the size of one part. In
 // a round, the source takes a byte of each part, and each lane carries one byte.
-import ./network { LinkId }
+import ./network { Case, LinkId }
 
 // A byte of a round. The stream's parts are numbered first, and then the lanes.
 pub type Signal = Size
@@ -19,6 +19,7 @@ pub data Decoder { tables: List<Table>, table_for_case: List<Size> }
 
 pub data Design {
   parts: Size,
+  cases: List<Case>,        // The network's own cases, and then any partial failures.
   rules: List<Rule>,        // One for each lane. No case has rules of its own.
   decoders: List<Decoder>,  // One for each receiver.
 }

@@ -5,7 +5,6 @@
 import parallel
 import ./design { Design, Term }
 import ./field
-import ./network { Case, Network }
 
 const block_size = 1024
 
@@ -15,15 +14,13 @@ type Block = [u8; block_size]
 // the network's list of receivers.
 pub data Outcome { dark_lanes: Size, wrong_receivers: List<Size> }
 
-pub fn run(network: Network, design: Design, sample: [u8]) -> List<Outcome> {
-  parallel.filled_by(network.cases.size, index => {
-    run_case(design, index, network.cases[index], sample)
-  })
+pub fn run(design: Design, sample: [u8]) -> List<Outcome> {
+  parallel.filled_by(design.cases.size, index => run_case(design, index, sample))
 }
 
-fn run_case(design: Design, index: Size, case: Case, sample: [u8]) -> Outcome {
+fn run_case(design: Design, index: Size, sample: [u8]) -> Outcome {
   parts = design.parts
-  is_dark = design.rules.map(rule => case.failed.has(rule.link))
+  is_dark = design.rules.map(rule => design.cases[index].failed.has(rule.link))
   var blocks = List.filled(parts + design.rules.size, [u8(0); block_size])
   var wrong_receivers = Set<Size>()
   for chunk in sample.chunks(parts * block_size) {

@@ -1,7 +1,7 @@
 import random
 import ./map_file
 import ./planner
-import ./samples { triple, triple_design }
+import ./samples { triple_design }
 
 test "mixing blocks agrees with a plain version" (seed: u8, drawn: List<(u8, Bool)>) {
   var rng = random.new(seed), blocks = List.filled(2, [u8(0); block_size])
@@ -26,14 +26,14 @@ test "mixing blocks agrees with a plain version" (seed: u8, drawn: List<(u8, Boo
 }
 
 fn wrong_receivers(design: Design, sample: [u8]) -> List<List<Size>> {
-  run(triple(), design, sample).map(outcome => outcome.wrong_receivers)
+  run(design, sample).map(outcome => outcome.wrong_receivers)
 }
 
 test "a sound design restores a sample of any size" {
   var rng = random.new(0)
   sample = rng.bytes(each(0, 1, block_size, 2 * block_size, 2 * block_size + 1, 5000))
   expect wrong_receivers(triple_design(), sample) == [[], [], []]
-  expect run(triple(), triple_design(), sample).map(outcome => outcome.dark_lanes) == [0, 1, 1]
+  expect run(triple_design(), sample).map(outcome => outcome.dark_lanes) == [0, 1, 1]
 }
 
 test "a table that needs a failed link is caught, by a single byte anywhere in the sample" {
@@ -50,11 +50,11 @@ test "a table that needs a failed link is caught, by a single byte anywhere in t
 test "a wrong table is blamed on its own receiver, in its own cases" {
   network = map_file.parse(samples.islands_text)
   var design = planner.plan(network)
-  (receiver, case, part) = (each(0..2), each(0..6), each(0..2))
+  (receiver, case, part) = (each(0..2), each(0..8), each(0..2))
   table_for_case = design.decoders[receiver].table_for_case
   design.decoders[receiver].tables[table_for_case[case]].rows[part].clear()
 
-  outcomes = run(network, design, List.filled(2 * block_size, u8(1)))
+  outcomes = run(design, List.filled(2 * block_size, u8(1)))
   for index, outcome in outcomes {
     is_affected = table_for_case[index] == table_for_case[case]
     expect outcome.wrong_receivers == if is_affected { [receiver] } else { [] }

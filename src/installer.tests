@@ -20,9 +20,14 @@ data Printed {
   cases: List<CaseRow> = [],
 }
 
-pub fn expect_tables_work(map: Sketch, output: Str, edit rng: random.Rng) {
+pub fn expect_tables_work(
+  map: Sketch,
+  output: Str,
+  edit rng: random.Rng,
+  listed_only: Bool = false,
+) {
   printed = read_tables(output)
-  partial = map.partial_failures()
+  partial = if listed_only { List<List<Text>>() } else { map.partial_failures() }
   expect_summary(map, partial.size, printed.summary)
   expect_loads(map, printed)
   expect_delay(printed)

@@ -1,4 +1,4 @@
-// cablecut MAP [--sample FILE] [--max-parts N]
+// cablecut MAP [--sample FILE] [--max-parts N] [--listed-only]
 import cli
 import io
 import random
@@ -15,10 +15,14 @@ data Options {
   sample: cli.File?,  // the data to push through each failure, in place of random bytes
   // split the stream into at most N parts
   max_parts: planner.PartLimit = planner.default_max_parts,
+  listed_only: Bool,  // leave out the cases in which only some of a failure's links are down
 }
 
 Options is cli.Cli {
-  map as "MAP", sample as "--sample FILE", max_parts as "--max-parts N"
+  map as "MAP",
+  sample as "--sample FILE",
+  max_parts as "--max-parts N",
+  listed_only as "--listed-only"
 }
 
 const default_sample_size = 64 * 1024
@@ -78,12 +82,17 @@ fn print(text: Str) {
 
 fn run(options: Options) {
   // The plan is for the map that was read, and the tables are for that map and that plan's design.
-  claim before planner.plan(planned, max_parts) {
-    max_parts == options.max_parts and any read_map returned network { network == planned }
+  claim before planner.plan(planned, max_parts, listed_only) {
+    max_parts == options.max_parts
+      and listed_only == options.listed_only
+      and any read_map returned network { network == planned }
   }
 
-  claim before report.tables(network, design) { planner.plan(network, _) returned design }
-  claim before report.drill_table(network, _, _) { planner.plan(network, _) returned _ }
+  claim before report.tables(network, design) { planner.plan(network, _, _) returned design }
+  claim before report.drill_table(network, design, _, _) {
+    planner.plan(network, _, _) returned design
+  }
+
   claim before print(text) {
     any report.tables returned tables {
       any report.drill_table returned cases { text == "{tables}\n{cases}" }
@@ -93,39 +102,40 @@ fn run(options: Options) {
   claim if succeeds { print returned _ }
 
   // The last table reports on the sample that was read, pushed through that same design.
-  claim before drill.run(network, design, sample) {
-    planner.plan(network, _) returned design and read_sample returned sample
+  claim before drill.run(design, sample) {
+    planner.plan returned design and read_sample returned sample
   }
 
-  claim before report.drill_table(network, size, outcomes) {
+  claim before report.drill_table(_, design, size, outcomes) {
     any read_sample returned sample {
-      size == sample.size and drill.run(network, _, sample) returned outcomes
+      size == sample.size and drill.run(design, sample) returned outcomes
     }
   }
 
   // No receiver is shown as exact unless something was pushed through to it.
-  claim before report.drill_table(_, size, _) { size > 0 }
+  claim before report.drill_table(_, _, size, _) { size > 0 }
 
   // Capacity is blamed exactly when the plan found bottlenecks.
   claim (fails Stop { outcome: :over_capacity, .. }) == (planner.plan failed :over_capacity(_))
 
   network = read_map(options.map)
   sample = read_sample(options.sample)
-  design = planner.plan(network, options.max_parts) catch refusal {
+  design = planner.plan(network, options.max_parts, options.listed_only) catch refusal {
     outcome: Outcome = match refusal {
       :over_capacity(_) => :over_capacity
-      :too_fine(_) | :looped(_) | :crowded(_) => :not_found
+      :too_wide(_) | :too_fine(_) | :looped(_) | :crowded(_) => :not_found
     }
 
     fail Stop { outcome, message: report.refusal(network, refusal) }
   }
 
-  outcomes = drill.run(network, design, sample)
+  outcomes = drill.run(design, sample)
   if outcomes.any(outcome => not outcome.wrong_receivers.is_empty()) {
     panic("a design that passed its check didn't restore the sample")
   }
 
-  print("{report.tables(network, design)}\n{report.drill_table(network, sample.size, outcomes)}")
+  tables = report.tables(network, design)
+  print("{tables}\n{report.drill_table(network, design, sample.size, outcomes)}")
 }
 
 fn main() -> u8 {

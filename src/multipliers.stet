@@ -7,7 +7,7 @@
 import random
 import ./design { Rule, Signal, Table, Term }
 import ./field
-import ./network { LinkId, Network }
+import ./network { Case, LinkId, Network }
 import ./routing { Routing }
 
 // No multipliers were found for a lane of this link that suit all the frontiers that it joins.
@@ -27,12 +27,13 @@ type Frontier { case: Size, signals: List<Signal>, inverse: List<u8> }
 // The place that a lane is to take in a frontier.
 data Place { frontier: Size, track: Size }
 
-pub fn choose(network: Network, routing: Routing) -> Solution {
+// Each case has to leave every receiver one of its routes.
+pub fn choose(network: Network, cases: [Case], routing: Routing) -> Solution {
   parts = routing.parts
   lanes = routing.wiring.lanes
   var frontiers = List<Frontier>(), places = List.filled(lanes.size, List<Place>())
   for receiver in network.receivers {
-    for index, case in network.cases {
+    for index, case in cases {
       route = routing.route_for(receiver, case) else panic("every case has been routed")
       for track, on_track in route.tracks {
         for lane in on_track { places[lane].push(Place { frontier: frontiers.size, track }) }
@@ -42,7 +43,7 @@ pub fn choose(network: Network, routing: Routing) -> Solution {
     }
   }
 
-  var mixtures = List.filled(network.cases.size, Mixtures(parts, parts + lanes.size))
+  var mixtures = List.filled(cases.size, Mixtures(parts, parts + lanes.size))
   var rules = lanes.map(lane => Rule { link: lane.link, terms: [] }), rng = random.new(0)
   for lane in routing.wiring.order() {
     link = lanes[lane].link
@@ -60,7 +61,7 @@ pub fn choose(network: Network, routing: Routing) -> Solution {
     factors = solve(conditions.keys(), inputs.size, edit rng)
       else fail Crowded { link, frontiers: places[lane].size }
     rules[lane].terms = terms_of(factors, inputs)
-    for index, case in network.cases {
+    for index, case in cases {
       if not case.failed.has(link) { mixtures[index].set(parts + lane, rules[lane].terms) }
     }
 
@@ -70,7 +71,7 @@ pub fn choose(network: Network, routing: Routing) -> Solution {
     }
   }
 
-  tables = frontiers.chunks(network.cases.size).map(row => row.map(frontier => frontier.table()))
+  tables = frontiers.chunks(cases.size).map(row => row.map(frontier => frontier.table()))
   Solution { rules, tables }
 }
 

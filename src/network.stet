@@ -18,7 +18,7 @@ pub data Network {
   source: SiteId,
   rate: Amount,
   receivers: List<SiteId>,
-  cases: List<Case>,  // The first is the case in which nothing has failed.
+  cases: List<Case>,  // The one in which nothing has failed, and then the listed failures.
 }
 
 pub fn Network.case_name(self, case: Case) -> Text {

@@ -3,7 +3,8 @@ import ./capacity { Bottleneck }
 import ./check
 import ./design { Decoder, Design, Rule, Signal, Table, Term }
 import ./multipliers { Crowded, Solution }
-import ./network { Amount, Network }
+import ./network { Amount, Case, Network }
+import ./partial
 import ./promises
 import ./routing { Loop }
 import ./wiring { LaneId }
@@ -14,6 +15,7 @@ pub data TooFine { max_parts: PartLimit, highest_rate: Amount }
 // Only the first shows that no design exists. The others say where the search for one gave up.
 pub type Refusal =
   | over_capacity(List<Bottleneck>)
+  | too_wide(Case)  // This failure has too many links to try every part of it.
   | too_fine(TooFine)
   | looped(Loop)
   | crowded(Crowded)
@@ -28,11 +30,18 @@ const max_retried_paths = 100_000
 // Where a spare lane is what a loop needs, it's found almost at once.
 const spare_lane_retries: u16 = 30
 
-pub fn plan(network: Network, max_parts: PartLimit = default_max_parts) -> Design {
-  claim before search(_, parts, _) { parts <= max_parts }
+// A partial failure leaves all the capacity and the routes that its listed one does. So those are
+// worked out for the listed cases, and only the multipliers have to suit the partial ones too.
+pub fn plan(
+  network: Network,
+  max_parts: PartLimit = default_max_parts,
+  listed_only: Bool = false,
+) -> Design {
+  claim before search(_, _, parts, _) { parts <= max_parts }
   claim before routing.route_all(_, parts, retries) { parts * retries <= max_retried_paths }
   claim if succeeds { promises.restores_every_stream(network, result) }
-  claim if succeeds { promises.survives_partial_failures(network, result) }
+  claim if succeeds and not listed_only { promises.survives_partial_failures(network, result) }
+  claim if succeeds and listed_only { result.cases == network.cases }
   claim if fails Refusal.over_capacity(found) {
     found.size > 0 and every bottleneck in found { capacity.is_real(network, bottleneck) }
   }
@@ -47,25 +56,39 @@ pub fn plan(network: Network, max_parts: PartLimit = default_max_parts) -> Desig
   bottlenecks = capacity.bottlenecks(network)
   if not bottlenecks.is_empty() { fail Refusal.over_capacity(bottlenecks) }
 
+  cases = if listed_only { copy network.cases } else { with_partial_failures(network.cases) }
   parts = capacity.fewest_parts(network, max_parts) else {
     highest_rate = capacity.highest_rate(network, max_parts)
     fail Refusal.too_fine(TooFine { max_parts, highest_rate })
   }
 
-  design = search_from(network, parts, max_parts)
+  design = search_from(network, cases, parts, max_parts)
   if not check.is_sound(network, design) { panic("the design that was found fails its check") }
   design
 }
 
+fn with_partial_failures(listed: [Case]) -> List<Case> {
+  if listed.first_where(case => case.failed.size > partial.max_links) is some(case) {
+    fail Refusal.too_wide(case)
+  }
+
+  partial.add_to(listed)
+}
+
 // Lanes of half the size waste less of each link, and give the search more to choose from. If
 // they all fail, the first reason is the simplest one to show.
-fn search_from(network: Network, fewest_parts: Size, max_parts: PartLimit) -> Design {
+fn search_from(
+  network: Network,
+  cases: [Case],
+  fewest_parts: Size,
+  max_parts: PartLimit,
+) -> Design {
   claim never fails Refusal.over_capacity(_)
 
-  search(network, fewest_parts, routing.usual_retries) catch first {
+  search(network, cases, fewest_parts, routing.usual_retries) catch first {
     var parts = 2 * fewest_parts, retries = routing.usual_retries
     while parts <= max_parts {
-      return search(network, parts, retries) catch refusal {
+      return search(network, cases, parts, retries) catch refusal {
         if refusal is not :looped(found) or not is_rounded_near(network, found, parts) { break }
         parts *= 2
         retries = spare_lane_retries
@@ -84,17 +107,17 @@ fn is_rounded_near(network: Network, found: Loop, parts: Size) -> Bool {
   network.links.any(link => sites.has(link.from) and i128(link.capacity) * parts % network.rate > 0)
 }
 
-fn search(network: Network, parts: Size, max_retries: u16) -> Design {
+fn search(network: Network, cases: [Case], parts: Size, max_retries: u16) -> Design {
   claim never fails Refusal.over_capacity(_)
 
   retries = u16(min(max_retries, max_retried_paths / parts))
   routed = routing.route_all(network, parts, retries) catch found { fail Refusal.looped(found) }
-  solution = multipliers.choose(network, routed) catch found { fail Refusal.crowded(found) }
-  compact(parts, routed.wiring.order(), solution)
+  solution = multipliers.choose(network, cases, routed) catch found { fail Refusal.crowded(found) }
+  compact(parts, cases, routed.wiring.order(), solution)
 }
 
 // Keeps the lanes that some receiver depends on, and numbers them in the given order.
-fn compact(parts: Size, order: [LaneId], solution: Solution) -> Design {
+fn compact(parts: Size, cases: [Case], order: [LaneId], solution: Solution) -> Design {
   is_needed = needed_signals(parts, order, solution)
   var numbers = Map.of_pairs(List.filled_by(parts, part => (Signal(part), Signal(part))))
   var rules = List<Rule>()
@@ -109,7 +132,7 @@ fn compact(parts: Size, order: [LaneId], solution: Solution) -> Design {
     decoder_of(tables.map(table => Table { rows: table.rows.map(row => renumber(row, numbers)) }))
   })
 
-  Design { parts, rules, decoders }
+  Design { parts, cases, rules, decoders }
 }
 
 // A lane isn't needed if every multiplier that it was given further on is zero.

@@ -59,9 +59,12 @@ pub spec fn arrives_at(network: Network, design: Design, signal: Int, site: Int)
 }
 
 // In every case, every receiver decodes exactly the bytes that the source was given. Nothing is
-// kept from one round to the next, so what holds for every round holds for every stream.
+// kept from one round to the next, so what holds for every round holds for every stream. The
+// network's own cases are all there, and keep their numbers.
 pub spec fn restores_every_stream(network: Network, design: Design) -> Bool {
-  every index in 0..network.cases.size { restores_every_round(design, index, network.cases[index]) }
+  network.cases.size <= design.cases.size
+    and (every index, case in network.cases { design.cases[index] == case })
+    and every index, case in design.cases { restores_every_round(design, index, case) }
 }
 
 // Whichever links of one listed failure are down, there's a case for just those links, and its
@@ -70,7 +73,7 @@ pub spec fn survives_partial_failures(network: Network, design: Design) -> Bool 
   every listed in network.cases {
     every down: Case {
       if is_within(down, listed) {
-        any index, case in network.cases {
+        any index, case in design.cases {
           has_same_links(case, down) and restores_every_round(design, index, down)
         }
       }

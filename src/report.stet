@@ -4,6 +4,7 @@ import ./capacity { Bottleneck }
 import ./design { Decoder, Design, Term }
 import ./drill
 import ./network { Network }
+import ./partial
 import ./planner { Refusal }
 
 pub fn tables(network: Network, design: Design) -> Text {
@@ -18,7 +19,12 @@ pub fn tables(network: Network, design: Design) -> Text {
 
 fn summary(network: Network, design: Design) -> Text {
   receivers = network.receivers.size.with_noun("receiver", "receivers")
-  failures = (network.cases.size - 1).with_noun("listed failure", "listed failures")
+  var failures = (network.cases.size - 1).with_noun("listed failure", "listed failures")
+  partial_count = design.cases.size - network.cases.size
+  if partial_count > 0 {
+    failures.add(" and {partial_count.with_noun("partial failure", "partial failures")}")
+  }
+
   parts = if design.parts == 1 { "one part, x1" } else { "equal parts x1 to x{design.parts}" }
   """
     Rate {network.rate} from {network.sites[network.source]} to {receivers}, with {failures}.
@@ -106,11 +112,16 @@ fn ranges(numbers: [Int]) -> Text {
 }
 
 // This table also says which case has which number.
-pub fn drill_table(network: Network, sample_size: Size, outcomes: [drill.Outcome]) -> Text {
+pub fn drill_table(
+  network: Network,
+  design: Design,
+  sample_size: Size,
+  outcomes: [drill.Outcome],
+) -> Text {
   var rows: List<List<Text>> = [["case", "dark lanes", "receivers exact", "failure"]]
   for index, outcome in outcomes {
     exact = "{network.receivers.size - outcome.wrong_receivers.size}/{network.receivers.size}"
-    rows.push(["{index}", "{outcome.dark_lanes}", exact, network.case_name(network.cases[index])])
+    rows.push(["{index}", "{outcome.dark_lanes}", exact, network.case_name(design.cases[index])])
   }
 
   size = sample_size.with_noun("byte", "bytes")
@@ -126,6 +137,11 @@ pub fn refusal(network: Network, reason: Refusal) -> Text {
     :over_capacity(found) => {
       lines = found.map(bottleneck => "\n  {bottleneck_line(network, bottleneck)}")
       "refused: the links can't carry rate {network.rate}{lines.join("")}"
+    }
+    :too_wide(case) => {
+      "no design found: the capacity is there, but a failure has more than {partial.max_links} links\n"
+        + "  {network.case_name(case)}\n"
+        + "  --listed-only lifts the limit, but only whole failures are then sure to be survived."
     }
     :too_fine(found) => {
       limit = found.max_parts.with_noun("part", "parts")

@@ -41,8 +41,8 @@ test "the tables of a design that was worked by hand" {
 fn expect_printed_tables_work(network: Network, seed: u32) {
   var rng = random.new(seed)
   design = planner.plan(network)
-  outcomes = drill.run(network, design, [])
-  output = "{tables(network, design)}\n{drill_table(network, 0, outcomes)}"
+  outcomes = drill.run(design, [])
+  output = "{tables(network, design)}\n{drill_table(network, design, 0, outcomes)}"
   installer.expect_tables_work(Sketch.of(network), output, edit rng)
 }
 
@@ -70,7 +70,7 @@ test "the last table counts a receiver that went wrong" {
     drill.Outcome { dark_lanes: 1, wrong_receivers: [] },
   ]
 
-  expect drill_table(triple(), 1, outcomes) == """
+  expect drill_table(triple(), triple_design(), 1, outcomes) == """
     Sample of 1 byte, pushed through each case
       case  dark lanes  receivers exact  failure
          0           0              1/1  no failure

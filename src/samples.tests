@@ -38,7 +38,8 @@ pub fn triple_design() -> Design {
     Table { rows: [terms([(1, 2)]), terms([(0x8e, 2), (0x8e, 5)])] },
   ]
 
-  Design { parts: 2, rules, decoders: [Decoder { tables, table_for_case: [0, 1, 2] }] }
+  decoder = Decoder { tables, table_for_case: [0, 1, 2] }
+  Design { parts: 2, cases: triple().cases, rules, decoders: [decoder] }
 }
 
 pub fn terms(pairs: [(u8, Size)]) -> List<Term> {

@@ -21,19 +21,32 @@ parallel_links() {
 
 echo "any 7 of 14 links are enough, though 1,716 failures share each lane"
 parallel_links 14 7 > roomy.map
-"$PROGRAM" roomy.map > out
+"$PROGRAM" roomy.map --listed-only > out
 [ "$(sed -n '/^Sample of/,$p' out | grep -c ' 1/1 ')" = 3433 ]
+
+echo "so are any 8 or more of them, which are the 6,475 partial failures"
+"$PROGRAM" roomy.map > out
+[ "$(sed -n '/^Sample of/,$p' out | grep -c ' 1/1 ')" = 9908 ]
 
 # A link works in 6,435 of the 12,870 failures. A Reed-Solomon code would serve this map, so if the
 # search ever finds a design for it, give this test more links.
 echo "any 8 of 16 links are refused, and capacity isn't blamed"
 parallel_links 16 8 > crowded.map
-code=0
-"$PROGRAM" crowded.map > out 2> err || code=$?
-[ "$code" = 3 ] || { echo "expected exit code 3, but got $code"; exit 1; }
-[ ! -s out ]
-diff - err <<END
+
+# Checks that the map is refused with $1 pairs on a lane. Any other arguments are options.
+expect_crowded() {
+  pairs=$1
+  shift
+  code=0
+  "$PROGRAM" crowded.map "$@" > out 2> err || code=$?
+  [ "$code" = 3 ] || { echo "expected exit code 3, but got $code"; exit 1; }
+  [ ! -s out ]
+  diff - err <<END
 cablecut: no design found: the capacity is there, but no byte multipliers were found
-  for l14, where 6435 pairs of a receiver and a case share a lane
+  for l14, where $pairs pairs of a receiver and a case share a lane
   Fewer receivers or failures, or another link beside it, may help.
 END
+}
+
+expect_crowded 6435 --listed-only
+expect_crowded 22691

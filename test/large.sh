@@ -3,7 +3,8 @@
 set -e
 
 # Prints a grid of $1 by $1 sites that wraps around, with two-way cables of capacity $3, for rate $2.
-# Every third site is a receiver, and any one cable may be cut.
+# Every third site is a receiver, and any one cable may be cut. That's three cases for each cable,
+# since either direction may fail alone.
 grid() {
   awk -v n="$1" -v rate="$2" -v capacity="$3" '
     function cable(a, b) {
@@ -31,7 +32,7 @@ expect_exact() {
 echo "100 sites, 400 links, 33 receivers and 200 failures, with no capacity to spare"
 grid 10 30 10 > grid.map
 "$PROGRAM" grid.map > out
-expect_exact 201 33
+expect_exact 601 33
 
 echo "the same map gives the same design"
 "$PROGRAM" grid.map | cmp - out
@@ -57,4 +58,4 @@ echo "a sample of 100 MB, from a pipe"
 grid 3 30 10 > small.map
 head -c 100000001 /dev/urandom | "$PROGRAM" small.map --sample /dev/stdin > out
 grep -q 'Sample of 100,000,001 bytes' out
-expect_exact 19 3
+expect_exact 55 3

@@ -36,4 +36,4 @@ echo "seven regions that can each be served are served together, in the fewest p
 regions 7 > regions.map
 "$PROGRAM" regions.map > out
 grep -q 'parts x1 to x2\.' out
-[ "$(sed -n '/^Sample of/,$p' out | grep -c ' 147/147 ')" = 351 ]
+[ "$(sed -n '/^Sample of/,$p' out | grep -c ' 147/147 ')" = 1051 ]
