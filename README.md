@@ -91,14 +91,15 @@ It's **proved** that:
 - The search never tries more parts than the limit, and it's allowed fewer retries around a loop when there are many parts. No running time is proved.
 
 The search isn't proved. Its answer is **checked on every run**, and the program panics if a check fails. It's **proved** that what passes those checks has these properties (src/promises.stet, and `is_real` in src/capacity.stet):
-- Every receiver decodes every possible stream exactly, with no failure and in each listed one, from a single set of relay rules.
+- Every receiver decodes every possible stream exactly, with no failure and in each listed one, from a single set of relay rules. Without `--listed-only`, there's also a case for whichever links of one listed failure are down, and the same holds for it (src/partial.stet).
 - A relay or a receiver uses only what has reached it in that round.
 - No link carries more than its capacity.
-- A refusal for capacity names at least one bottleneck, for a receiver and a case of the map. Its links add up to less than the rate, and every working path to that receiver goes through one of them.
+- A refusal for capacity names at least one bottleneck, for a receiver and a listed case of the map. Its links add up to less than the rate, and every working path to that receiver goes through one of them.
 
 The proofs start at the map's bytes, and stop where a design or a refusal is turned into text. None of them says that any map is accepted. These are **only tested**:
 - That a well-formed map is read at all, and which mistakes are refused. Generated maps are written with awkward names, spacing and comments, and read back. Odd line breaks, and names that look the same, are tried too, since the proof only sees bytes and lines that end with LF.
 - The text of the tables. A separate reader follows the printed tables on generated maps, checks the loads, counts the hops, cuts the links that the last table names for each case, and sends bytes through.
+- The order of the partial failures, that none is repeated or spans two lines, and the limit of 10 links. The order is compared with a plain search on generated maps.
 - The text of a refusal, and the exit codes. Bottlenecks are read back from the message on generated maps, and each reason for a 3 is reached from one map.
 - That the multiplication which the proofs use is that of GF(256) modulo 0x11d. Every pair of bytes is tried.
 - That a small map with the capacity and no loops is accepted, that every bottleneck is found, that the parts are the fewest, and that the rate which is offered is the highest. These are compared with brute force on small generated maps.

@@ -64,6 +64,10 @@ pub fn plan(
 
   design = search_from(network, cases, parts, max_parts)
   if not check.is_sound(network, design) { panic("the design that was found fails its check") }
+  prove if not listed_only { promises.survives_partial_failures(network, design) } by {
+    partial.cases_are_enough(network, design)
+  }
+
   design
 }
 
@@ -84,6 +88,7 @@ fn search_from(
   max_parts: PartLimit,
 ) -> Design {
   claim never fails Refusal.over_capacity(_)
+  claim if succeeds { result.cases == cases }
 
   search(network, cases, fewest_parts, routing.usual_retries) catch first {
     var parts = 2 * fewest_parts, retries = routing.usual_retries
@@ -109,6 +114,7 @@ fn is_rounded_near(network: Network, found: Loop, parts: Size) -> Bool {
 
 fn search(network: Network, cases: [Case], parts: Size, max_retries: u16) -> Design {
   claim never fails Refusal.over_capacity(_)
+  claim if succeeds { result.cases == cases }
 
   retries = u16(min(max_retries, max_retried_paths / parts))
   routed = routing.route_all(network, parts, retries) catch found { fail Refusal.looped(found) }

@@ -1,7 +1,7 @@
 // What an accepted design promises, in the terms that the claims use. None of this runs.
 import ./design { Decoder, Design, Rule, Table, Term }
 import ./field
-import ./network { Case, Network }
+import ./network { Case, LinkId, Network }
 
 // Each lane takes up the rate divided by the number of parts.
 pub spec fn stays_within_capacity(network: Network, design: Design) -> Bool {
@@ -72,20 +72,20 @@ pub spec fn restores_every_stream(network: Network, design: Design) -> Bool {
 pub spec fn survives_partial_failures(network: Network, design: Design) -> Bool {
   every listed in network.cases {
     every down: Case {
-      if is_within(down, listed) {
+      if is_within(down.failed, listed.failed) {
         any index, case in design.cases {
-          has_same_links(case, down) and restores_every_round(design, index, down)
+          are_same_links(case.failed, down.failed) and restores_every_round(design, index, down)
         }
       }
     }
   }
 }
 
-pub spec fn is_within(part: Case, whole: Case) -> Bool {
-  every link in part.failed { whole.failed.has(link) }
+pub spec fn is_within(part: [LinkId], whole: [LinkId]) -> Bool {
+  every link in part { whole.has(link) }
 }
 
-pub spec fn has_same_links(a: Case, b: Case) -> Bool { is_within(a, b) and is_within(b, a) }
+pub spec fn are_same_links(a: [LinkId], b: [LinkId]) -> Bool { is_within(a, b) and is_within(b, a) }
 
 pub spec fn restores_every_round(design: Design, index: Int, case: Case) -> Bool {
   every round: [u8] {
