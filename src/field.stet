@@ -110,6 +110,7 @@ pub proof fn factors_swap(a: u8, b: u8, byte: u8) {
   claim multiply(a, multiply(b, byte)) == multiply(b, multiply(a, byte))
 
   if byte == 0 {
+    // Both sides are zero.
     zero_and_one(a)
     zero_and_one(b)
   } else {

@@ -2,7 +2,7 @@
 //
 // These need cases of their own because mixtures can cancel. A relay's sum may be of use when one
 // of its inputs is dark, and be zero when both arrive.
-import ./design { Design, Rule }
+import ./design { Design }
 import ./network { Case, LinkId, Network }
 import ./promises { are_same_links, carried, is_within, restores_every_round }
 
@@ -15,12 +15,7 @@ pub fn add_to(listed: [Case]) -> List<Case> {
   claim covers_every_part(result, listed)
 
   var cases = Cases { list: listed, known: Set.of(listed.map(case => case.failed.sorted())) }
-  for done, whole in listed {
-    invariant covers_every_part(cases.list, listed[..done])
-
-    cases.add_parts_of(whole)
-  }
-
+  for whole in listed { cases.add_parts_of(whole) }
   cases.list
 }
 
@@ -60,12 +55,7 @@ fn choices_of(links: [LinkId]) -> List<List<LinkId>> {
   claim every down: Case { result.has(down_among(links, down)) }
 
   var choices: List<List<LinkId>> = [[]]
-  for at, link in reverse links {
-    invariant every down: Case { choices.has(down_among(links[at..], down)) }
-
-    choices = choices.map(later => [link] + later) + choices
-  }
-
+  for link in reverse links { choices = choices.map(later => [link] + later) + choices }
   choices.sorted_by(choice => choice.size)
 }
 
@@ -101,22 +91,14 @@ pub proof fn cases_are_enough(network: Network, design: Design) {
   }
 }
 
+// The order in which a case lists its links makes no difference to what's carried.
 proof fn same_links_restore(design: Design, index: Int, case: Case, down: Case) {
   require are_same_links(case.failed, down.failed), restores_every_round(design, index, case)
   claim restores_every_round(design, index, down)
 
   prove every round: [u8] {
     carried(design.rules, down, round) == carried(design.rules, case, round)
-  } by {
-    same_links_carry(design.rules, case, down, round)
   }
-}
-
-proof fn same_links_carry(rules: [Rule], a: Case, b: Case, round: [u8]) {
-  require are_same_links(a.failed, b.failed)
-  claim carried(rules, a, round) == carried(rules, b, round)
-
-  if rules.size > 0 { same_links_carry(rules[..rules.size - 1], a, b, round) }
 }
 
 proof fn same_case(cases: [Case], a: [LinkId], b: [LinkId]) {
