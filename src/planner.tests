@@ -115,3 +115,14 @@ test "a ring with any room to spare is served" {
   (rate, capacity) = each((3, 4), (5, 6), (9, 10), (17, 20), (40, 41), (2400, 2488))
   expect plan(samples.ring(each(4, 7), rate, [capacity])) succeeds
 }
+
+test "a failure of too many links is refused before the parts are counted" {
+  names = List.filled_by(11, link => "s{link}")
+  spares = names.map(name => "link {name} b -> c 1\n").join("")
+  network = map_file.parse(
+    "source a\nrate 2\nreceiver b\nlink one a -> b 1\nlink two a -> b 1\n{spares}fail {names.join(" ")}"
+  )
+
+  expect plan(network, max_parts: 1) fails :too_wide(_)
+  expect plan(network, max_parts: 1, listed_only: true) fails :too_fine(_)
+}

@@ -54,6 +54,18 @@ echo "a stream that has to go in 201 parts"
 grep -q 'parts x1 to x201' out
 expect_exact 4 1
 
+echo "eight trenches of 10 links, the most that a failure may have, which all meet at one relay"
+{
+  printf 'source a\nrate 10\nreceiver b\nlink last reef -> b 10\n'
+  for trench in $(seq 8); do
+    for cable in $(seq 10); do echo "link t$trench-$cable a -> reef 1"; done
+  done
+  for trench in $(seq 8); do echo fail $(seq -f "t$trench-%g" 10); done
+} > trenches.map
+"$PROGRAM" trenches.map > out
+grep -q 'with 8 listed failures and 8,176 partial failures' out
+expect_exact 8185 1
+
 echo "a sample of 100 MB, from a pipe"
 grid 3 30 10 > small.map
 head -c 100000001 /dev/urandom | "$PROGRAM" small.map --sample /dev/stdin > out
