@@ -1,20 +1,24 @@
 # Notes
 
 ## Open questions
-- **Is a `fail` line of more than 10 links refused even if every part of it has a line of its own?** We assume so, though no case would be added. It takes at least 2,047 lines, and `--listed-only` then loses nothing.
+None.
 
 ## Rules that must always hold
 1. If my design is accepted, every receiver gets the exact stream back, with no failure and in every failure that I listed. Unless I give `--listed-only`, it does so whichever links of one listed failure are down.
 2. A relay has one set of rules for all cases, and they use only what has reached that relay in the same round.
-3. No link carries more than its capacity.
+3. No link carries more than its capacity, pilots included.
 4. If I ask for more than the links can carry, I'm refused, and the links that I'm shown really are the bottleneck.
 5. I'm never told that capacity is short when it isn't.
 6. The tables that are printed are the design that was checked.
 7. My map is read as I wrote it, or else I'm told of a mistake.
 8. The number of hops that I'm shown is that of the printed tables.
+9. With pilots, whichever links are cut at one moment, listed or not, every frame that a receiver keeps is exact.
+10. If that cut is one of the cases, no receiver drops more than two frames.
 
 ## Other rules
-- A receiver learns its case from the cable alarms, so no capacity is reserved for telling it.
+- Without `--pilots`, a receiver learns its case from the cable alarms, so no capacity is reserved for telling it.
+- Pilots take exactly one round for every N of feed. No more capacity is reserved for a short last frame, or for the pilots that close it.
+- If the sample doesn't fill its last round, that round is padded with zeros.
 - A relay holds nothing between rounds, so no mixture may feed into itself.
 - A design is never refused for its number of hops.
 - A name has letters, digits, `-` and `_`, or any printable character outside ASCII. Case matters. A site exists by being at one end of a link, so a mistyped relay name is a new site.
@@ -24,7 +28,9 @@
 - Two sites may be joined by several links. A link can't end where it starts, and the source can't be a receiver. A receiver may also relay.
 - Case 0 is the one with no failure, and the listed ones are numbered in the order of their `fail` lines. Partial failures follow: by `fail` line, then fewest links first, then by their links' places in that line, the first link deciding first. Their links are shown in that line's order, and a set of links that's already a case, in any order, is skipped.
 - The first line counts the partial failures that were added, if there are any.
-- A mistake in the map comes first, then a sample that's empty or can't be read, then a refusal for capacity, then a failure of more than 10 links, and then the other reasons for exit 3.
+- A `fail` line of more than 10 links is refused even if every part of it has a line of its own.
+- A mistake in the options themselves comes first, then one in the map, then a link of `--cut` that's empty, unknown or repeated, then a sample that's empty or can't be read, then a refusal for capacity, then a failure of more than 10 links, then the other reasons for exit 3, and last a round of `--at` that's after the closing pilots.
+- With pilots, even rate 1 can need two parts. If `--max-parts 1` then leaves no rate to offer, that line is left out.
 - If a receiver is short of capacity with nothing failed, only that case is listed for it. A partial failure is never listed.
 - The stream goes in the fewest parts for which whole lanes are enough. If no design is found for those, twice as many are tried, within the limit. The doubling then goes on, with only 30 retries each time, as long as a loop is in the way and whole lanes leave some capacity unused on a link out of its sites.
 - The search around loops gives up once it has met more than 10,000 through any one link, or 100,000 divided by the number of parts if that's less. The loop that's named is one lap of the one that it met most often there.
