@@ -1,18 +1,19 @@
 // Finds where a map can't carry its rate, however the relays mix.
 import graph
 import ./network { Amount, Case, LinkId, Network, SiteId }
+import ./promises
 
 // In this case, all that reaches the receiver has to pass through these links, which are too small.
 pub data Bottleneck { receiver: SiteId, case: Case, links: List<LinkId>, capacity: Int }
 
-// The map asks for this receiver and case, the links add up to less than the rate, and there's no
-// way around them.
+// The map asks for this receiver and case, the links add up to less than the rate with any pilots,
+// and there's no way around them.
 pub spec fn is_real(network: Network, bottleneck: Bottleneck) -> Bool {
   network.receivers.has(bottleneck.receiver)
     and network.cases.has(bottleneck.case)
     and bottleneck.capacity
       == bottleneck.links.sum(id => Int(network.links.get(id)?.capacity else 0))
-    and bottleneck.capacity < network.rate
+    and not promises.fits(network, network.rate, bottleneck.capacity)
     and every path: [LinkId] {
       if leads_to(network, bottleneck.case, path, bottleneck.receiver) {
         any link in path { bottleneck.links.has(link) }
@@ -37,8 +38,10 @@ data Shortfall { receiver: SiteId, case: Case, is_near: List<Bool> }
 pub fn bottlenecks(network: Network) -> List<Bottleneck> {
   claim every bottleneck in result { is_real(network, bottleneck) }
 
+  // Capacities are whole, so they fall short of the demand just when they do of it rounded up.
+  needed = network.load(1, 1)
   var found = List<Bottleneck>()
-  for short in shortfalls(network, network.links.map(link => u32(link.capacity)), network.rate) {
+  for short in shortfalls(network, network.links.map(link => u32(link.capacity)), needed) {
     bottleneck = bottleneck_at(network, short.receiver, short.case, short.is_near)
     found.push(bottleneck else panic("a maximum flow is as large as its minimum cut"))
   }
@@ -66,9 +69,10 @@ pub fn fewest_parts(network: Network, max_parts: Size) -> Size? {
 }
 
 // The highest rate that goes in at most `max_parts`. The network has to have the capacity for its
-// own rate, and need more parts for it. A lower rate never needs more, and rate 1 needs only one.
-pub fn highest_rate(network: Network, max_parts: Size) -> Amount {
-  var fits = Amount(1), too_high = network.rate, slower = copy network
+// own rate, and need more parts for it. A lower rate never needs more. With pilots, even rate 1 can
+// need two parts, so there may be no such rate.
+pub fn highest_rate(network: Network, max_parts: Size) -> Amount? {
+  var fits = 0, too_high = network.rate, slower = copy network
   while too_high - fits > 1 {
     slower.rate = (fits + too_high) / 2
     if fewest_parts(slower, max_parts) is none {
@@ -78,7 +82,7 @@ pub fn highest_rate(network: Network, max_parts: Size) -> Amount {
     }
   }
 
-  fits
+  Amount.of(fits)
 }
 
 fn shortfalls(network: Network, capacities: [u32], demand: Int) -> List<Shortfall> {
@@ -115,7 +119,8 @@ fn bottleneck_at(network: Network, receiver: SiteId, case: Case, is_near: [Bool]
   if not is_near[network.source] or is_near[receiver] { return none }
   links = crossing_links(network, case, is_near)
   capacity = links.sum(id => Int(network.links[id].capacity))
-  if capacity >= network.rate { return none }
+  demand = network.demand()
+  if i128(capacity) * demand.denominator >= demand.numerator { return none }
   prove every path: [LinkId] {
     if leads_to(network, case, path, receiver) {
       any link in path { links.has(link) }

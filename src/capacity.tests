@@ -2,13 +2,13 @@ import ./map_file
 import ./samples
 
 test "a bottleneck is found exactly where a plain search finds one" (seed: u32, has_loops: Bool) {
-  network = samples.random_network(seed, has_loops)
+  network = samples.random_network_and_pilots(seed, has_loops)
   var expected = List<(SiteId, Case, Int)>()
   for receiver in network.receivers {
-    is_always_short = samples.plain_capacity(network, receiver, network.cases[0]) < network.rate
+    is_always_short = samples.is_short(network, receiver, network.cases[0])
     for case in network.cases.first_items(if is_always_short { 1 } else { network.cases.size }) {
       capacity = samples.plain_capacity(network, receiver, case)
-      if capacity < network.rate { expected.push((receiver, case, capacity)) }
+      if samples.is_short(network, receiver, case) { expected.push((receiver, case, capacity)) }
     }
   }
 
@@ -19,7 +19,7 @@ test "the named links cut the receiver off, and each is needed for that" (
   seed: u32,
   has_loops: Bool,
 ) {
-  network = samples.random_network(seed, has_loops)
+  network = samples.random_network_and_pilots(seed, has_loops)
   for found in bottlenecks(network) {
     closed = found.case.failed + found.links
     expect not samples.is_reachable(network, found.receiver, closed)
@@ -48,6 +48,13 @@ test "the largest capacities add up without overflow" {
   expect bottlenecks(network).map(found => found.capacity) == [4_294_967_294]
 }
 
+test "pilots can take the demand beyond the largest capacity" {
+  links = "link one a -> b 4294967295\nlink two a -> b 4294967295\nfail two"
+  map = map_file.parse("source a\nrate 4294967295\nreceiver b\n{links}")
+  network = Network { ..map, pilots: each(1, 1_000_000) }
+  expect bottlenecks(network).map(found => found.case.failed) == [[1]]
+}
+
 // For a source that's joined to its receiver by links of these capacities.
 fn parts_for(rate: Int, capacities: List<Int>) -> Size? {
   var text = "source a\nrate {rate}\nreceiver b\n"
@@ -65,9 +72,16 @@ test parts_for {
   101, [50, 51]                                 => 101
 }
 
+// Three parts need lanes of at most 2.5. The demands are 7.5 and 7.54, and both round up to 8.
+test "the parts are counted for the demand as it is, unrounded" {
+  map = map_file.parse("source a\nrate 7\nreceiver b\nlink one a -> b 5\nlink two a -> b 3")
+  expect fewest_parts(Network { ..map, pilots: 14 }, 256) == 3
+  expect fewest_parts(Network { ..map, pilots: 13 }, 256) == 8
+}
+
 test "the fewest parts are those that a plain search finds" (seed: u32, has_loops: Bool) {
-  network = samples.within_capacity(samples.random_network(seed, has_loops))
-  parts = fewest_parts(network, network.rate) else panic("a lane can be one unit of the rate")
+  network = samples.within_capacity(samples.random_network_and_pilots(seed, has_loops))
+  parts = fewest_parts(network, network.load(1, 1)) else panic("a lane can be one unit or less")
   for tried in 1..=parts {
     fits = has_lanes(network, tried)
     expect fits == (tried == parts)
@@ -76,15 +90,15 @@ test "the fewest parts are those that a plain search finds" (seed: u32, has_loop
 }
 
 test "the rate that's offered is the highest that a plain search finds" (seed: u32) {
-  network = samples.within_capacity(samples.random_network(seed, true))
+  network = samples.within_capacity(samples.random_network_and_pilots(seed, true))
   for max_parts in 1..=3 {
     if fits_in(network, max_parts) { continue }
-    offered = highest_rate(network, max_parts)
-    for rate in offered..network.rate {
+    offered = highest_rate(network, max_parts) else 0
+    for rate in max(offered, 1)..network.rate {
       expect fits_in(Network { ..network, rate }, max_parts) == (rate == offered)
     }
 
-    expect offered < network.rate
+    expect offered < network.rate and (offered > 0 or network.pilots is not none)
   }
 }
 

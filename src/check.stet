@@ -22,10 +22,10 @@ fn fits_capacity(network: Network, design: Design) -> Bool {
 
   if design.parts == 0 { return false }
   if not design.rules.all(rule => rule.link < network.links.size) { return false }
+  demand = network.demand()
   for id, link in network.links {
-    if i128(design.lanes_on(id)) * network.rate > i128(link.capacity) * design.parts {
-      return false
-    }
+    room = i128(link.capacity) * design.parts * demand.denominator
+    if i128(design.lanes_on(id)) * demand.numerator > room { return false }
   }
 
   true

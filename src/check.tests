@@ -74,3 +74,12 @@ test "capacity is counted in the map's own unit" {
   network.links[2].capacity = 9
   expect not is_sound(network, triple_design())
 }
+
+test "pilots count against capacity, exactly" {
+  var network = Network { ..triple(), rate: 20, pilots: 10 }
+  for edit link in network.links { link.capacity = 11 }
+  expect is_sound(network, triple_design())
+
+  network.pilots = 9
+  expect not is_sound(network, triple_design())
+}

@@ -3,6 +3,9 @@
 // A rate or a capacity, in whichever unit the map uses.
 pub type Amount = Int where 1 <= it < 1 << 32
 
+// How many feed rounds there are for each pilot round.
+pub type PilotSpacing = Int where 1 <= it <= 1_000_000
+
 // These are positions in a Network's lists.
 pub type SiteId = Size
 pub type LinkId = Size
@@ -19,6 +22,23 @@ pub data Network {
   rate: Amount,
   receivers: List<SiteId>,
   cases: List<Case>,  // The one in which nothing has failed, and then the listed failures.
+  pilots: PilotSpacing? = none,
+}
+
+// What the links have to carry, as an exact fraction.
+pub data Demand { numerator: Int, denominator: Int }
+
+// The rate is the feed alone, and any pilots come on top of it.
+pub fn Network.demand(self) -> Demand {
+  spacing = @pilots else return Demand { numerator: @rate, denominator: 1 }
+  Demand { numerator: @rate * (spacing + 1), denominator: spacing }
+}
+
+// The least whole capacity that holds this many lanes, if the stream is split into this many parts.
+pub fn Network.load(self, lanes: Size, parts: Size) -> Int {
+  demand = @demand()
+  divisor = i128(parts) * demand.denominator
+  Int((i128(lanes) * demand.numerator + divisor - 1) / divisor)
 }
 
 pub fn Network.case_name(self, case: Case) -> Text {
@@ -28,7 +48,14 @@ pub fn Network.case_name(self, case: Case) -> Text {
 
 // How many lanes fit on each link, if the stream is split into this many parts.
 pub fn Network.lane_limits(self, parts: Size) -> List<Size> {
-  @links.map(link => Size(i128(link.capacity) * parts / @rate))
+  demand = @demand()
+  @links.map(link => Size(i128(link.capacity) * parts * demand.denominator / demand.numerator))
+}
+
+// Whether whole lanes leave some of the link's capacity unused.
+pub fn Network.is_rounded(self, link: Link, parts: Size) -> Bool {
+  demand = @demand()
+  i128(link.capacity) * parts * demand.denominator % demand.numerator > 0
 }
 
 // How many of each link's lanes one receiver could use.

@@ -10,7 +10,7 @@ import ./routing { Loop }
 import ./wiring { LaneId }
 
 // The links are so uneven, and so full, that the stream would have to go in too many parts.
-pub data TooFine { max_parts: PartLimit, highest_rate: Amount }
+pub data TooFine { max_parts: PartLimit, highest_rate: Amount? }
 
 // Only the first shows that no design exists. The others say where the search for one gave up.
 pub type Refusal =
@@ -109,7 +109,7 @@ fn search_from(
 // smaller lanes it would have a spare one, which is often all that a loop needs.
 fn is_rounded_near(network: Network, found: Loop, parts: Size) -> Bool {
   sites = Set.of(found.links.map(link => network.links[link].from))
-  network.links.any(link => sites.has(link.from) and i128(link.capacity) * parts % network.rate > 0)
+  network.links.any(link => sites.has(link.from) and network.is_rounded(link, parts))
 }
 
 fn search(network: Network, cases: [Case], parts: Size, max_retries: u16) -> Design {

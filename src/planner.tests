@@ -3,7 +3,7 @@ import ./map_file
 import ./samples { terms }
 
 test "a map without loops is accepted exactly when it has the capacity" (seed: u32) {
-  network = samples.random_network(seed, false)
+  network = samples.random_network_and_pilots(seed, false)
   if not samples.has_capacity(network) { expect plan(network) fails :over_capacity(_) }
   expect plan(samples.within_capacity(network)) succeeds
 }
@@ -114,6 +114,13 @@ test "a ring that's four fifths full is served in quarters" {
 test "a ring with any room to spare is served" {
   (rate, capacity) = each((3, 4), (5, 6), (9, 10), (17, 20), (40, 41), (2400, 2488))
   expect plan(samples.ring(each(4, 7), rate, [capacity])) succeeds
+}
+
+// The rate alone divides every capacity, but with its pilots it leaves a quarter of each unused.
+test "a ring is split further when it's the pilots that leave part of a lane" {
+  text = samples.ring_text.replace("rate 1", "rate 8").replace(" 1\n", " 16\n")
+  expect plan(Network { ..map_file.parse(text), pilots: 2 }).parts == 4
+  expect plan(Network { ..map_file.parse(text), pilots: 1 }) fails :looped(_)
 }
 
 test "a failure of too many links is refused before the parts are counted" {

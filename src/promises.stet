@@ -8,9 +8,18 @@ pub spec fn stays_within_capacity(network: Network, design: Design) -> Bool {
   design.parts > 0
     and (every rule in design.rules { rule.link < network.links.size })
     and every id in 0..network.links.size {
-      design.rules.count(rule => rule.link == id) * network.rate
-        <= network.links[id].capacity * design.parts
+      fits(
+        network,
+        design.rules.count(rule => rule.link == id) * network.rate,
+        network.links[id].capacity * design.parts,
+      )
     }
+}
+
+// Whether this much feed fits in this much capacity. Pilots add one round to every N.
+pub spec fn fits(network: Network, feed: Int, capacity: Int) -> Bool {
+  n = network.pilots else return feed <= capacity
+  feed * (n + 1) <= capacity * n
 }
 
 // A relay uses only what has reached it by the time that it sends.

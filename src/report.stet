@@ -71,7 +71,7 @@ fn relay_table(network: Network, design: Design, names: [Text]) -> Text {
 
 // The load is rounded up to a whole unit.
 fn load_of(network: Network, design: Design, link: Size) -> Text {
-  load = (design.lanes_on(link) * network.rate).ceil_div(design.parts)
+  load = network.load(design.lanes_on(link), design.parts)
   "{load}/{network.links[link].capacity}"
 }
 
@@ -145,8 +145,9 @@ pub fn refusal(network: Network, reason: Refusal) -> Text {
     }
     :too_fine(found) => {
       limit = found.max_parts.with_noun("part", "parts")
+      offer = found.highest_rate.map(rate => "  Rate {rate} is the highest that doesn't.\n")
       "no design found: the capacity is there, but the stream would need more than {limit}\n"
-        + "  Rate {found.highest_rate} is the highest that doesn't.\n"
+        + (offer else "")
         + "  --max-parts raises the limit, but the tables, the memory and the time grow steeply."
     }
     :looped(found) => {

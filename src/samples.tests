@@ -2,7 +2,7 @@
 import random
 import ./design { Decoder, Design, Rule, Table, Term }
 import ./map_file
-import ./network { Case, LinkId, Network, SiteId }
+import ./network { Case, LinkId, Network, PilotSpacing, SiteId }
 
 pub const butterfly_text: Str = embed "../maps/butterfly.map"
 pub const islands_text: Str = embed "../maps/islands.map"
@@ -105,8 +105,28 @@ pub fn random_network(seed: u32, has_loops: Bool) -> Network {
   map_file.parse(random_map(seed, has_loops))
 }
 
+// A test that calls this is run on the same map without pilots, and with them. They're mostly
+// close enough together to matter on such small links.
+pub fn random_network_and_pilots(seed: u32, has_loops: Bool) -> Network {
+  var rng = random.new(seed)
+  network = random_network(seed, has_loops)
+  if each(true, false) { return network }
+  Network { ..network, pilots: random_spacing(edit rng) }
+}
+
+pub fn random_spacing(edit rng: random.Rng) -> PilotSpacing {
+  spacings: List<PilotSpacing> = [1, 2, 3, 10, 1_000_000]
+  spacings[rng.below(spacings.size)]
+}
+
 pub fn plain_capacity(network: Network, receiver: SiteId, case: Case) -> Int {
-  plain_lanes(network, receiver, case, network.rate)
+  plain_lanes(Network { ..network, pilots: none }, receiver, case, network.rate)
+}
+
+pub fn is_short(network: Network, receiver: SiteId, case: Case) -> Bool {
+  capacity = plain_capacity(network, receiver, case)
+  n = network.pilots else return capacity < network.rate
+  capacity * n < network.rate * (n + 1)
 }
 
 // The most lanes that can reach a receiver. It tries every way to split the sites in two.
@@ -117,7 +137,10 @@ pub fn plain_lanes(network: Network, receiver: SiteId, case: Case, parts: Int) -
     var total = 0
     for id, link in network.links {
       if has_bit(near, link.from) and not has_bit(near, link.to) and not case.failed.has(id) {
-        total += link.capacity * parts / network.rate
+        total += match network.pilots {
+          some(n) => link.capacity * parts * n / (network.rate * (n + 1))
+          none => link.capacity * parts / network.rate
+        }
       }
     }
 
@@ -131,18 +154,17 @@ fn has_bit(set: Int, bit: Int) -> Bool { (set >> bit) & 1 == 1 }
 
 pub fn has_capacity(network: Network) -> Bool {
   network.receivers.all(receiver => {
-    network.cases.all(case => plain_capacity(network, receiver, case) >= network.rate)
+    network.cases.all(case => not is_short(network, receiver, case))
   })
 }
 
 // Most random maps are short somewhere, so this drops the receivers and cases that are.
 pub fn within_capacity(network: Network) -> Network {
-  receivers = network.receivers.filter(receiver => {
-    plain_capacity(network, receiver, network.cases[0]) >= network.rate
-  })
+  receivers =
+    network.receivers.filter(receiver => not is_short(network, receiver, network.cases[0]))
 
   cases = network.cases.filter(case => {
-    receivers.all(receiver => plain_capacity(network, receiver, case) >= network.rate)
+    receivers.all(receiver => not is_short(network, receiver, case))
   })
 
   Network { ..network, receivers, cases }
