@@ -49,6 +49,19 @@ pub fn bottlenecks(network: Network) -> List<Bottleneck> {
   found
 }
 
+// The highest rate, up to the network's own, that has no bottleneck. The first ones that are found
+// needn't include the narrowest, since a receiver that's always short has only one case listed.
+pub fn highest_carried_rate(network: Network) -> Amount? {
+  var slower = copy network
+  while bottlenecks(slower).map(found => found.capacity).min() is some(least) {
+    demand = slower.demand()
+    slower.rate =
+      try Amount.of(Int(i128(slower.rate) * least * demand.denominator / demand.numerator))
+  }
+
+  slower.rate
+}
+
 // The fewest parts into which the stream can be split, so that whole lanes are enough in every
 // case, or none if that takes more than `max_parts`.
 pub fn fewest_parts(network: Network, max_parts: Size) -> Size? {

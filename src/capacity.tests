@@ -102,6 +102,16 @@ test "the rate that's offered is the highest that a plain search finds" (seed: u
   }
 }
 
+test "the highest rate that's carried is the one that a plain search finds" (seed: u32) {
+  network = samples.random_network_and_pilots(seed, true)
+  offered = highest_carried_rate(network) else 0
+  for rate in 1..=network.rate {
+    expect samples.has_capacity(Network { ..network, rate }) == (rate <= offered)
+  }
+
+  expect offered <= network.rate
+}
+
 fn fits_in(network: Network, max_parts: Size) -> Bool {
   List.filled_by(max_parts, fewer => max_parts - fewer).any(parts => has_lanes(network, parts))
 }

@@ -14,6 +14,7 @@ data Printed {
   summary: Text = "",
   parts: Int = 0,
   delay: Text = "",
+  frames: List<Text> = [],
   relays: List<Equation> = [],
   loads: Map<Text, Text> = Map(),                      // by link, such as "7/10"
   decoding: Map<(Text, Int), List<Equation>> = Map(),  // by receiver and case
@@ -25,12 +26,14 @@ pub fn expect_tables_work(
   output: Str,
   edit rng: random.Rng,
   listed_only: Bool = false,
+  pilots: Int? = none,
 ) {
   printed = read_tables(output)
   partial = if listed_only { List<List<Text>>() } else { map.partial_failures() }
   expect_summary(map, partial.size, printed.summary)
-  expect_loads(map, printed)
+  expect_loads(map, printed, pilots)
   expect_delay(printed)
+  expect_frames(printed, pilots)
 
   failures = [List<Text>()] + map.failures + partial
   expect printed.cases.map(case => case.failed) == failures
@@ -61,15 +64,31 @@ fn expect_summary(map: Sketch, partial_count: Int, summary: Str) {
 }
 
 // A load is the least whole amount that holds the link's lanes. A link with none isn't listed.
-fn expect_loads(map: Sketch, printed: Printed) {
+fn expect_loads(map: Sketch, printed: Printed, pilots: Int?) {
+  (feed_rounds, all_rounds) = if pilots is some(n) { (n, n + 1) } else { (1, 1) }
+  unit = printed.parts * feed_rounds
   for link in map.links {
     lanes = printed.relays.count(rule => link_of(rule.name) == link.name)
     expect printed.loads.has(link.name) == (lanes > 0)
     shown = printed.loads.get(link.name) else continue
     [load, capacity] = shown.split('/').map(word => number(word))[..] else panic("{shown}")
     expect load <= capacity and capacity == link.capacity
-    expect (load - 1) * printed.parts < lanes * map.rate <= load * printed.parts
+    expect (load - 1) * unit < lanes * map.rate * all_rounds <= load * unit
   }
+}
+
+fn expect_frames(printed: Printed, pilots: Int?) {
+  n = pilots else {
+    expect printed.frames.is_empty()
+    return
+  }
+
+  rounds =
+    "{printed.parts.with_noun("pilot round")} and {(printed.parts * n).with_noun("feed round")}"
+  expect printed.frames == [
+    "A frame is {rounds}. Pilot K has 01 as xK, and 00 elsewhere.",
+    "A receiver uses its first table that gives back the pilots on both sides of a frame.",
+  ]
 }
 
 // In each hop, every lane is sent that isn't waiting for another.
@@ -98,9 +117,10 @@ fn read_tables(output: Str) -> Printed {
 }
 
 fn Printed.read_summary(edit self, lines: [Str]) {
-  expect lines.size == 4 and lines[2].contains("GF(256) modulo 0x11d")
+  expect lines[2].contains("GF(256) modulo 0x11d")
   @summary = lines[0]
   @delay = lines[3]
+  @frames = lines[4..].map(line => "{line}")
   @parts = match lines[1].cut('.').0.words().list()[..] {
     ["The", "stream", "goes", "in", "one", "part,", "x1"] => 1
     ["The", "stream", "goes", "in", "equal", "parts", "x1", "to", last] => number(last[1..])

@@ -1,10 +1,10 @@
-// cablecut MAP [--sample FILE] [--max-parts N] [--listed-only]
+// cablecut MAP [--sample FILE] [--max-parts N] [--listed-only] [--pilots N]
 import cli
 import io
 import random
 import ./drill
 import ./map_file
-import ./network { Network }
+import ./network { Network, PilotSpacing }
 import ./planner
 import ./report
 import ./wording
@@ -16,13 +16,16 @@ data Options {
   // split the stream into at most N parts
   max_parts: planner.PartLimit = planner.default_max_parts,
   listed_only: Bool,  // leave out the cases in which only some of a failure's links are down
+  // send a pilot round for every N of feed, so receivers find their own tables
+  pilots: PilotSpacing?,
 }
 
 Options is cli.Cli {
   map as "MAP",
   sample as "--sample FILE",
   max_parts as "--max-parts N",
-  listed_only as "--listed-only"
+  listed_only as "--listed-only",
+  pilots as "--pilots N"
 }
 
 const default_sample_size = 64 * 1024
@@ -85,7 +88,7 @@ fn run(options: Options) {
   claim before planner.plan(planned, max_parts, listed_only) {
     max_parts == options.max_parts
       and listed_only == options.listed_only
-      and any read_map returned network { network == planned }
+      and any read_map returned map { planned == Network { ..map, pilots: options.pilots } }
   }
 
   claim before report.tables(network, design) { planner.plan(network, _, _) returned design }
@@ -118,7 +121,7 @@ fn run(options: Options) {
   // Capacity is blamed exactly when the plan found bottlenecks.
   claim (fails Stop { outcome: :over_capacity, .. }) == (planner.plan failed :over_capacity(_))
 
-  network = read_map(options.map)
+  network = Network { ..read_map(options.map), pilots: options.pilots }
   sample = read_sample(options.sample)
   design = planner.plan(network, options.max_parts, options.listed_only) catch refusal {
     outcome: Outcome = match refusal {

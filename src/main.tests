@@ -374,6 +374,122 @@ test "a stream that needs too many parts exits with 3, and a rate is offered" wi
   })
 }
 
+test "pilots add two lines, and their share of each load" with scenarios {
+  map = "source hub\nrate 1000\nreceiver skye\nlink a hub -> cape 1001\nlink b cape -> skye 2000\n"
+  with_tool(() => {
+    expect run_command("- --pilots 1000", input: map) == CommandResult {
+      exit_code: 0,
+      stdout: """
+        Rate 1000 from hub to 1 receiver, with 0 listed failures.
+        The stream goes in one part, x1. LINK.N is a lane of a link, the size of one part.
+        Multipliers are hex bytes in GF(256) modulo 0x11d, + is XOR, and a failed link gives 0.
+        A round takes at most 2 hops.
+        A frame is 1 pilot round and 1,000 feed rounds. Pilot K has 01 as xK, and 00 elsewhere.
+        A receiver uses its first table that gives back the pilots on both sides of a frame.
+
+        Relay rules, the same in every case
+          relay       load  lane  sends
+          hub    1001/1001  a.1   = x1
+          cape   1001/2000  b.1   = a.1
+
+        Decoding at skye
+          case 0
+            x1 = b.1
+
+        Sample of 65,536 bytes, pushed through each case
+          case  dark lanes  receivers exact  failure
+             0           0              1/1  no failure
+
+        """,
+    }
+
+    expect run_command("- --pilots 1000000", input: map).stdout.contains(" 1001/2000 ")
+    expect run_command("- --pilots 999", input: map).exit_code == 1
+    expect run_command("- --pilots {each(0, 1_000_001)}", input: map).exit_code == 2
+  })
+}
+
+test "a refusal with pilots offers a rate that also fits the cases it doesn't list" with scenarios {
+  map = """
+    source mainland
+    rate 25
+    receiver skye
+    link north mainland -> skye 10
+    link south mainland -> skye 10
+    link west mainland -> skye 5
+    fail north
+    """
+
+  with_tool(() => {
+    expect run_command("- --pilots 100", input: map) == CommandResult {
+      exit_code: 1,
+      stderr: """
+        cablecut: refused: the links can't carry rate 25 with its pilots
+          skye, no failure: at most 25, through north (10), south (10), west (5)
+          Rate 14 is the highest that fits.
+
+        """,
+    }
+  })
+}
+
+test "no rate is offered if the pilots leave none" with scenarios {
+  map = "source a\nrate 1\nreceiver b\nlink one a -> b 1\n"
+  with_tool(() => {
+    expect run_command("- --pilots 5", input: map) == CommandResult {
+      exit_code: 1,
+      stderr: """
+        cablecut: refused: the links can't carry rate 1 with its pilots
+          b, no failure: at most 1, through one (1)
+
+        """,
+    }
+
+    expect run_command("- --pilots 5 --max-parts 1", input: "{map}link two a -> b 1")
+      == CommandResult {
+        exit_code: 3,
+        stderr: """
+          cablecut: no design found: the capacity is there, but the stream would need more than 1 part
+            --max-parts raises the limit, but the tables, the memory and the time grow steeply.
+
+          """,
+      }
+  })
+}
+
+test "with pilots, a generated map is served at the rate that's offered, and no higher" (seed: u32)
+    with scenarios {
+  var rng = random.new(seed)
+  network = samples.random_network(seed, false)
+  map = Sketch.of(network).renamed(edit rng)
+  n = samples.random_spacing(edit rng)
+  rate = highest_rate(network) * n / (n + 1)
+  with_tool(() => {
+    if rate > 0 {
+      full = Sketch { ..map, rate }
+      listed_only = rng.chance(0.3)
+      command = if listed_only { "- --pilots {n} --listed-only" } else { "- --pilots {n}" }
+      accepted = run_command(command, input: full.write(edit rng))
+      expect accepted.exit_code == 0 and accepted.stderr == ""
+      installer.expect_tables_work(full, accepted.stdout, edit rng, listed_only, pilots: n)
+    }
+
+    over = Sketch { ..map, rate: rate + each(1, 50) }
+    refused = run_command("- --pilots {n}", input: over.write(edit rng))
+    expect refused.exit_code == 1 and refused.stdout == ""
+
+    var lines = refused.stderr.lines()
+    expect lines[0] == "cablecut: refused: the links can't carry rate {over.rate} with its pilots"
+    if rate > 0 {
+      expect lines.pop() == "  Rate {rate} is the highest that fits."
+    }
+
+    expect lines.size > 1
+    with_pilots = Sketch { ..over, rate: (over.rate * (n + 1)).ceil_div(n) }
+    for line in lines[1..] { expect_bottleneck(with_pilots, line) }
+  })
+}
+
 test "a reader that goes away ends the tool with 141" with scenarios {
   with_tool(() => {
     process = start_command("butterfly.map")

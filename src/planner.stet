@@ -9,12 +9,15 @@ import ./promises
 import ./routing { Loop }
 import ./wiring { LaneId }
 
+// A rate is offered only with pilots, since it can otherwise be read off a bottleneck.
+pub data OverCapacity { bottlenecks: List<Bottleneck>, highest_rate: Amount? }
+
 // The links are so uneven, and so full, that the stream would have to go in too many parts.
 pub data TooFine { max_parts: PartLimit, highest_rate: Amount? }
 
 // Only the first shows that no design exists. The others say where the search for one gave up.
 pub type Refusal =
-  | over_capacity(List<Bottleneck>)
+  | over_capacity(OverCapacity)
   | too_wide(Case)  // This failure has too many links to try every part of it.
   | too_fine(TooFine)
   | looped(Loop)
@@ -43,7 +46,8 @@ pub fn plan(
   claim if succeeds and not listed_only { promises.survives_partial_failures(network, result) }
   claim if succeeds and listed_only { result.cases == network.cases }
   claim if fails Refusal.over_capacity(found) {
-    found.size > 0 and every bottleneck in found { capacity.is_real(network, bottleneck) }
+    found.bottlenecks.size > 0
+      and every bottleneck in found.bottlenecks { capacity.is_real(network, bottleneck) }
   }
 
   claim (fails Refusal.over_capacity(_))
@@ -54,7 +58,15 @@ pub fn plan(
   claim if succeeds { promises.receivers_use_what_arrives(network, result) }
 
   bottlenecks = capacity.bottlenecks(network)
-  if not bottlenecks.is_empty() { fail Refusal.over_capacity(bottlenecks) }
+  if not bottlenecks.is_empty() {
+    highest_rate = if network.pilots is none {
+      none
+    } else {
+      capacity.highest_carried_rate(network)
+    }
+
+    fail Refusal.over_capacity(OverCapacity { bottlenecks, highest_rate })
+  }
 
   cases = if listed_only { copy network.cases } else { with_partial_failures(network.cases) }
   parts = capacity.fewest_parts(network, max_parts) else {

@@ -3,7 +3,7 @@ import unicode
 import ./capacity { Bottleneck }
 import ./design { Decoder, Design, Term }
 import ./drill
-import ./network { Network }
+import ./network { Network, PilotSpacing }
 import ./partial
 import ./planner { Refusal }
 
@@ -26,11 +26,22 @@ fn summary(network: Network, design: Design) -> Text {
   }
 
   parts = if design.parts == 1 { "one part, x1" } else { "equal parts x1 to x{design.parts}" }
+  frames = if network.pilots is some(spacing) { frame_lines(design.parts, spacing) } else { "" }
   """
     Rate {network.rate} from {network.sites[network.source]} to {receivers}, with {failures}.
     The stream goes in {parts}. LINK.N is a lane of a link, the size of one part.
     Multipliers are hex bytes in GF(256) modulo 0x11d, + is XOR, and a failed link gives 0.
     A round takes at most {design.hops().with_noun("hop", "hops")}.
+    {frames}
+    """
+}
+
+fn frame_lines(parts: Size, spacing: PilotSpacing) -> Text {
+  pilots = parts.with_noun("pilot round", "pilot rounds")
+  feed = (parts * spacing).with_noun("feed round", "feed rounds")
+  """
+    A frame is {pilots} and {feed}. Pilot K has 01 as xK, and 00 elsewhere.
+    A receiver uses its first table that gives back the pilots on both sides of a frame.
 
     """
 }
@@ -135,8 +146,10 @@ fn indented(rows: [List<Text>], alignments: [unicode.Align]) -> Text {
 pub fn refusal(network: Network, reason: Refusal) -> Text {
   match reason {
     :over_capacity(found) => {
-      lines = found.map(bottleneck => "\n  {bottleneck_line(network, bottleneck)}")
-      "refused: the links can't carry rate {network.rate}{lines.join("")}"
+      pilots = if network.pilots is none { "" } else { " with its pilots" }
+      var lines = found.bottlenecks.map(bottleneck => bottleneck_line(network, bottleneck))
+      if found.highest_rate is some(rate) { lines.push("Rate {rate} is the highest that fits.") }
+      "refused: the links can't carry rate {network.rate}{pilots}\n  {lines.join("\n  ")}"
     }
     :too_wide(case) => {
       "no design found: the capacity is there, but a failure has more than {partial.max_links} links\n"
