@@ -121,7 +121,7 @@ fn restores_round(design: Design, index: Size, case: Case, round: [u8]) -> Bool 
 }
 
 // Sends one round through the relays, and returns the value of each signal.
-fn carry(design: Design, case: Case, round: [u8]) -> List<u8> {
+pub fn carry(design: Design, case: Case, round: [u8]) -> List<u8> {
   claim result == carried(design.rules, case, round)
 
   var signals = copy round
@@ -132,7 +132,7 @@ fn carry(design: Design, case: Case, round: [u8]) -> List<u8> {
   signals
 }
 
-fn mix(terms: [Term], signals: [u8]) -> u8 {
+pub fn mix(terms: [Term], signals: [u8]) -> u8 {
   claim result == mixed(terms, signals)
 
   var sum: u8 = 0

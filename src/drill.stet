@@ -5,6 +5,8 @@
 import parallel
 import ./design { Design, Term }
 import ./field
+import ./network { Case }
+import ./pilots { Cut }
 
 const block_size = 1024
 
@@ -14,13 +16,36 @@ type Block = [u8; block_size]
 // the network's list of receivers.
 pub data Outcome { dark_lanes: Size, wrong_receivers: List<Size> }
 
-pub fn run(design: Design, sample: [u8]) -> List<Outcome> {
-  parallel.filled_by(design.cases.size, index => run_case(design, index, sample))
+// Without pilots, each receiver is told its case.
+pub fn run(design: Design, sample: [u8], has_pilots: Bool = false) -> List<Outcome> {
+  parallel.filled_by(design.cases.size, index => run_case(design, index, sample, has_pilots))
 }
 
-fn run_case(design: Design, index: Size, sample: [u8]) -> Outcome {
+fn run_case(design: Design, index: Size, sample: [u8], has_pilots: Bool) -> Outcome {
+  case = design.cases[index]
+  tables: List<Size?> = if has_pilots {
+    // The case lasts throughout, so every frame has the same pilots on both sides.
+    arrived = pilots.send(design, Cut { case, at: 1 }, 1)
+    design.decoders.map(decoder => pilots.choose(decoder, arrived, arrived))
+  } else {
+    design.decoders.map(decoder => some(decoder.table_for_case[index]))
+  }
+
+  var wrong_receivers = push(design, case, tables, sample)
+  for receiver, table in tables {
+    if table is none { wrong_receivers.add(receiver) }
+  }
+
+  Outcome {
+    dark_lanes: design.rules.count(rule => case.failed.has(rule.link)),
+    wrong_receivers: wrong_receivers.keys().sorted(),
+  }
+}
+
+// Returns the receivers that get wrong bytes from these tables. One that has none decodes nothing.
+pub fn push(design: Design, case: Case, tables: [Size?], sample: [u8]) -> Set<Size> {
   parts = design.parts
-  is_dark = design.rules.map(rule => design.cases[index].failed.has(rule.link))
+  is_dark = design.rules.map(rule => case.failed.has(rule.link))
   var blocks = List.filled(parts + design.rules.size, [u8(0); block_size])
   var wrong_receivers = Set<Size>()
   for chunk in sample.chunks(parts * block_size) {
@@ -33,16 +58,14 @@ fn run_case(design: Design, index: Size, sample: [u8]) -> Outcome {
     }
 
     for receiver, decoder in design.decoders {
-      for part, row in decoder.table(index).rows {
+      table = tables[receiver] else continue
+      for part, row in decoder.tables[table].rows {
         if not adds_up_to(row, blocks, blocks[part]) { wrong_receivers.add(receiver) }
       }
     }
   }
 
-  Outcome {
-    dark_lanes: is_dark.count(dark => dark),
-    wrong_receivers: wrong_receivers.keys().sorted(),
-  }
+  wrong_receivers
 }
 
 // The end of the sample is padded with zeros.

@@ -60,3 +60,14 @@ test "a wrong table is blamed on its own receiver, in its own cases" {
     expect outcome.wrong_receivers == if is_affected { [receiver] } else { [] }
   }
 }
+
+test "with pilots, a receiver isn't told its case, and is wrong only if no table fits" {
+  var design = triple_design(), rng = random.new(0)
+  sample = rng.bytes(5000)
+  design.decoders[0].table_for_case = [0, 0, 0]
+  expect run(design, sample, has_pilots: true) == run(triple_design(), sample)
+
+  design.decoders[0].tables.truncate(2)
+  expect run(design, sample, has_pilots: true).map(outcome => outcome.wrong_receivers)
+    == [[], [], [0]]
+}

@@ -105,13 +105,15 @@ fn run(options: Options) {
   claim if succeeds { print returned _ }
 
   // The last table reports on the sample that was read, pushed through that same design.
-  claim before drill.run(design, sample) {
-    planner.plan returned design and read_sample returned sample
+  claim before drill.run(design, sample, has_pilots) {
+    planner.plan returned design
+      and read_sample returned sample
+      and has_pilots == (options.pilots is not none)
   }
 
   claim before report.drill_table(_, design, size, outcomes) {
     any read_sample returned sample {
-      size == sample.size and drill.run(design, sample) returned outcomes
+      size == sample.size and drill.run(design, sample, _) returned outcomes
     }
   }
 
@@ -132,7 +134,7 @@ fn run(options: Options) {
     fail Stop { outcome, message: report.refusal(network, refusal) }
   }
 
-  outcomes = drill.run(design, sample)
+  outcomes = drill.run(design, sample, has_pilots: network.pilots is not none)
   if outcomes.any(outcome => not outcome.wrong_receivers.is_empty()) {
     panic("a design that passed its check didn't restore the sample")
   }
