@@ -1,0 +1,58 @@
+// Pushes the sample through a design while some links are cut, with no receiver told.
+import ./design { Design }
+import ./drill
+import ./frames { Frames }
+import ./network { Case }
+import ./pilots { Cut }
+
+// How many frames a receiver kept, and the table that it used for the last, unless it dropped it.
+pub data Reception { kept: Size, last_table: Size? }
+
+// Returns a reception for each receiver.
+//
+// The cut changes the pilots only once. So just its own frame, and the one before, have to be taken
+// alone. All those that are earlier are received alike, and so are all those that are later.
+pub fn run(design: Design, frames: Frames, cut: Cut, sample: [u8]) -> List<Reception> {
+  require frames.parts == design.parts, frames.size == sample.size
+
+  hit = frames.frame_of(cut.at)
+  var receptions = List.filled(design.decoders.size, Reception { kept: 0, last_table: none })
+  var first = 0
+  for end in [hit - 1, hit, hit + 1, frames.count()] {
+    if end <= first { continue }
+    tables = receive(design, frames, cut, first, end, sample)
+    for receiver, table in tables {
+      if table is not none { receptions[receiver].kept += end - first }
+      receptions[receiver].last_table = table
+    }
+
+    first = end
+  }
+
+  receptions
+}
+
+// Sends the frames from `first` up to `end`, and returns the table that each receiver used for
+// them.
+fn receive(
+  design: Design,
+  frames: Frames,
+  cut: Cut,
+  first: Size,
+  end: Size,
+  sample: [u8],
+) -> List<Size?> {
+  before = pilots.send(design, cut, frames.start(first))
+  after = pilots.send(design, cut, frames.start(end))
+  tables = design.decoders.map(decoder => pilots.choose(decoder, before, after))
+
+  (from, to) = (frames.bytes_before(frames.start(first)), frames.bytes_before(frames.start(end)))
+  cut_from = frames.bytes_before(cut.at).clamp(from, to)
+  wrong_before = drill.push(design, Case { failed: [] }, tables, sample[from..cut_from])
+  wrong_after = drill.push(design, cut.case, tables, sample[cut_from..to])
+  if not wrong_before.is_empty() or not wrong_after.is_empty() {
+    panic("a table that gave back the pilots didn't restore the sample")
+  }
+
+  tables
+}
