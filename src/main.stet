@@ -1,11 +1,15 @@
-// cablecut MAP [--sample FILE] [--max-parts N] [--listed-only] [--pilots N]
+// cablecut MAP [--sample FILE] [--max-parts N] [--listed-only] [--pilots N [--cut LINKS [--at R]]]
 import cli
 import io
 import random
+import ./design { Design }
 import ./drill
+import ./frames { Frames }
 import ./map_file
-import ./network { Network, PilotSpacing }
+import ./network { Case, LinkId, Network, PilotSpacing }
+import ./pilots { Cut, Round }
 import ./planner
+import ./rehearsal
 import ./report
 import ./wording
 
@@ -18,14 +22,20 @@ data Options {
   listed_only: Bool,  // leave out the cases in which only some of a failure's links are down
   // send a pilot round for every N of feed, so receivers find their own tables
   pilots: PilotSpacing?,
+  cut: cli.AnyText?,  // rehearse a cut of these links, which are separated by commas
+  at: Round?,         // the first round in which they deliver zeros, 1 by default
 }
+  where cut is none or pilots is not none, "--cut needs --pilots",
+    at is none or cut is not none, "--at needs --cut"
 
 Options is cli.Cli {
   map as "MAP",
   sample as "--sample FILE",
   max_parts as "--max-parts N",
   listed_only as "--listed-only",
-  pilots as "--pilots N"
+  pilots as "--pilots N",
+  cut as "--cut LINKS",
+  at as "--at R"
 }
 
 const default_sample_size = 64 * 1024
@@ -58,6 +68,21 @@ fn read_map(file: cli.FileOrDash) -> Network {
   }
 }
 
+fn read_cut(network: Network, names: Str, at: Round) -> Cut {
+  var failed = List<LinkId>()
+  for name in names.split(',') {
+    if name.is_empty() { fail bad_cut("a link's name is empty") }
+    id = network.links.find_where(link => link.name == name)
+      else fail bad_cut("{name} isn't the name of a link")
+    if failed.has(id) { fail bad_cut("{name} is listed twice") }
+    failed.push(id)
+  }
+
+  Cut { case: Case { failed }, at }
+}
+
+fn bad_cut(problem: Str) -> Stop { Stop { outcome: :bad_input, message: "--cut: {problem}" } }
+
 fn read_sample(file: cli.File?) -> List<u8> {
   if file is some(named) {
     sample = io.reader(named.path()).read_all() catch e {
@@ -73,6 +98,18 @@ fn read_sample(file: cli.File?) -> List<u8> {
 
   var rng = random.new(0)
   rng.bytes(default_sample_size)
+}
+
+fn rehearse(network: Network, design: Design, cut: Cut, sample: [u8]) -> Text {
+  spacing = network.pilots else panic("a cut is only taken with pilots")
+  frames = Frames { parts: design.parts, spacing, size: sample.size }
+  if cut.at > frames.last_round() {
+    message = "--at: round {cut.at} is after the last round, which is {frames.last_round()}"
+    fail Stop { outcome: :bad_input, message }
+  }
+
+  receptions = rehearsal.run(design, frames, cut, sample)
+  report.cut_lines(network, design, cut, frames.count(), receptions)
 }
 
 fn print(text: Str) {
@@ -98,7 +135,13 @@ fn run(options: Options) {
 
   claim before print(text) {
     any report.tables returned tables {
-      any report.drill_table returned cases { text == "{tables}\n{cases}" }
+      any report.drill_table returned cases {
+        if options.cut is none {
+          text == "{tables}\n{cases}"
+        } else {
+          any rehearse returned lines { text == "{tables}\n{cases}\n{lines}" }
+        }
+      }
     }
   }
 
@@ -117,6 +160,13 @@ fn run(options: Options) {
     }
   }
 
+  // A cut is rehearsed on that same design and sample.
+  claim before rehearse(network, design, cut, sample) {
+    planner.plan(network, _, _) returned design
+      and read_sample returned sample
+      and read_cut(network, _, _) returned cut
+  }
+
   // No receiver is shown as exact unless something was pushed through to it.
   claim before report.drill_table(_, _, size, _) { size > 0 }
 
@@ -124,6 +174,12 @@ fn run(options: Options) {
   claim (fails Stop { outcome: :over_capacity, .. }) == (planner.plan failed :over_capacity(_))
 
   network = Network { ..read_map(options.map), pilots: options.pilots }
+  cut: Cut? = if options.cut is some(names) {
+    read_cut(network, names.text(), options.at else 1)
+  } else {
+    none
+  }
+
   sample = read_sample(options.sample)
   design = planner.plan(network, options.max_parts, options.listed_only) catch refusal {
     outcome: Outcome = match refusal {
@@ -134,13 +190,14 @@ fn run(options: Options) {
     fail Stop { outcome, message: report.refusal(network, refusal) }
   }
 
+  ending = if cut is some(given) { "\n{rehearse(network, design, given, sample)}" } else { "" }
   outcomes = drill.run(design, sample, has_pilots: network.pilots is not none)
   if outcomes.any(outcome => not outcome.wrong_receivers.is_empty()) {
     panic("a design that passed its check didn't restore the sample")
   }
 
   tables = report.tables(network, design)
-  print("{tables}\n{report.drill_table(network, design, sample.size, outcomes)}")
+  print("{tables}\n{report.drill_table(network, design, sample.size, outcomes)}{ending}")
 }
 
 fn main() -> u8 {

@@ -490,6 +490,177 @@ test "with pilots, a generated map is served at the rate that's offered, and no 
   })
 }
 
+const twin_text = """
+  source hub
+  rate 10
+  receiver skye lewis
+  link a hub -> skye 12
+  link b hub -> skye 12
+  link c skye -> lewis 11
+  fail a
+  fail b
+
+  """
+
+const fox = "The quick brown fox jumps over it.\n"
+
+test "a rehearsed cut ends the output, and changes nothing before it" with scenarios {
+  tables = """
+    Rate 10 from hub to 2 receivers, with 2 listed failures.
+    The stream goes in one part, x1. LINK.N is a lane of a link, the size of one part.
+    Multipliers are hex bytes in GF(256) modulo 0x11d, + is XOR, and a failed link gives 0.
+    A round takes at most 2 hops.
+    A frame is 1 pilot round and 10 feed rounds. Pilot K has 01 as xK, and 00 elsewhere.
+    A receiver uses its first table that gives back the pilots on both sides of a frame.
+
+    Relay rules, the same in every case
+      relay   load  lane  sends
+      hub    11/12  a.1   = x1
+             11/12  b.1   = x1
+      skye   11/11  c.1   = a.1 + 02*b.1
+
+    Decoding at skye
+      cases 0, 2
+        x1 = a.1
+      case 1
+        x1 = b.1
+
+    Decoding at lewis
+      case 0
+        x1 = f4*c.1
+      case 1
+        x1 = 8e*c.1
+      case 2
+        x1 = c.1
+
+    Sample of 35 bytes, pushed through each case
+      case  dark lanes  receivers exact  failure
+         0           0              2/2  no failure
+         1           1              2/2  fail a
+         2           1              2/2  fail b
+
+    """
+
+  with_tool(() => {
+    write_file("feed", fox)
+    command = "- --pilots 10 --sample feed"
+    expect run_command(command, input: twin_text) == CommandResult { exit_code: 0, stdout: tables }
+    expect run_command("{command} --cut a --at 15", input: twin_text) == CommandResult {
+      exit_code: 0,
+      stdout: tables + """
+
+        Cut of a from round 15
+          skye: 4/4 frames, ends on the table of case 1
+          lewis: 3/4 frames, ends on the table of case 1
+
+        """,
+    }
+
+    expect run_command("{command} --cut c,a --at 23", input: twin_text) == CommandResult {
+      exit_code: 0,
+      stdout: tables + """
+
+        Cut of c a from round 23
+          skye: 4/4 frames, ends on the table of case 1
+          lewis: 1/4 frames, ends with no table
+
+        """,
+    }
+  })
+}
+
+test "a cut may fall between two pilots" with scenarios {
+  map = "source hub\nrate 18\nreceiver skye\nlink a hub -> skye 10\nlink b hub -> skye 10\n"
+  with_tool(() => {
+    write_file("feed", fox.repeat(3))
+    expect run_command("- --pilots 9 --sample feed --cut a --at 22", input: map) == CommandResult {
+      exit_code: 0,
+      stdout: """
+        Rate 18 from hub to 1 receiver, with 0 listed failures.
+        The stream goes in equal parts x1 to x2. LINK.N is a lane of a link, the size of one part.
+        Multipliers are hex bytes in GF(256) modulo 0x11d, + is XOR, and a failed link gives 0.
+        A round takes at most 1 hop.
+        A frame is 2 pilot rounds and 18 feed rounds. Pilot K has 01 as xK, and 00 elsewhere.
+        A receiver uses its first table that gives back the pilots on both sides of a frame.
+
+        Relay rules, the same in every case
+          relay   load  lane  sends
+          hub    10/10  a.1   = x1
+                 10/10  b.1   = x2
+
+        Decoding at skye
+          case 0
+            x1 = a.1
+            x2 = b.1
+
+        Sample of 105 bytes, pushed through each case
+          case  dark lanes  receivers exact  failure
+             0           0              1/1  no failure
+
+        Cut of a from round 22
+          skye: 1/3 frames, ends with no table
+
+        """,
+    }
+  })
+}
+
+test "a cut starts at round 1 by default, and its numbers have no commas" with scenarios {
+  map = twin_text.replace("link c", "link -c")
+  with_tool(() => {
+    expect run_command("- --pilots 10 --cut -c", input: map).stdout.ends_with("""
+
+      Cut of -c from round 1
+        skye: 6554/6554 frames, ends on the table of case 0
+        lewis: 0/6554 frames, ends with no table
+
+      """)
+
+    expect run_command("- --pilots 10 --cut b --at 72091", input: map).stdout.ends_with("""
+
+      Cut of b from round 72091
+        skye: 6554/6554 frames, ends on the table of case 0
+        lewis: 6553/6554 frames, ends with no table
+
+      """)
+  })
+}
+
+test "a mistake in a cut exits with 2, before any refusal" with scenarios {
+  (options, message) = each(
+    ("--cut a", "--cut needs --pilots"),
+    ("--pilots 10 --at 1", "--at needs --cut"),
+    ("--pilots 10 --cut a --at 0", "--at"),
+    ("--pilots 10 --cut a,deep", "--cut: deep isn't the name of a link"),
+    ("--pilots 10 --cut a,b,a", "--cut: a is listed twice"),
+    ("--pilots 10 --cut a,", "--cut: a link's name is empty"),
+    ("--pilots 10 --cut=", "--cut: a link's name is empty"),
+  )
+
+  with_tool(() => {
+    for map in [twin_text, twin_text.replace("rate 10", "rate 99")] {
+      refused = run_command("- {options}", input: map)
+      expect refused.exit_code == 2 and refused.stdout == "" and refused.stderr.contains(message)
+    }
+  })
+}
+
+test "a round after the closing pilots exits with 2, once there's a design" with scenarios {
+  with_tool(() => {
+    write_file("feed", fox)
+    command = "- --pilots 10 --sample feed --cut a --at"
+    expect run_command("{command} 40", input: twin_text).exit_code == 0
+
+    round = each(41, Int.max_value())
+    expect run_command("{command} {round}", input: twin_text) == CommandResult {
+      exit_code: 2,
+      stderr: "cablecut: --at: round {round} is after the last round, which is 40\n",
+    }
+
+    expect run_command("{command} {round}", input: "{twin_text}fail c").exit_code == 1
+  })
+}
+
 test "a reader that goes away ends the tool with 141" with scenarios {
   with_tool(() => {
     process = start_command("butterfly.map")

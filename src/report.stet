@@ -5,7 +5,9 @@ import ./design { Decoder, Design, Term }
 import ./drill
 import ./network { Network, PilotSpacing }
 import ./partial
+import ./pilots { Cut }
 import ./planner { Refusal }
+import ./rehearsal { Reception }
 
 pub fn tables(network: Network, design: Design) -> Text {
   names = signal_names(network, design)
@@ -137,6 +139,31 @@ pub fn drill_table(
 
   size = sample_size.with_noun("byte", "bytes")
   "Sample of {size}, pushed through each case\n{indented(rows, [:right, :right, :right])}"
+}
+
+// A table is named by its lowest case.
+pub fn cut_lines(
+  network: Network,
+  design: Design,
+  cut: Cut,
+  frame_count: Size,
+  receptions: [Reception],
+) -> Text {
+  links = cut.case.failed.map(link => network.links[link].name).join(" ")
+  var text = "Cut of {links} from round {cut.at}\n"
+  for index, reception in receptions {
+    ending = if reception.last_table is some(table) {
+      case = design.decoders[index].table_for_case.find(table) else panic("each table has a case")
+      "on the table of case {case}"
+    } else {
+      "with no table"
+    }
+
+    receiver = network.sites[network.receivers[index]]
+    text.add("  {receiver}: {reception.kept}/{frame_count} frames, ends {ending}\n")
+  }
+
+  text
 }
 
 fn indented(rows: [List<Text>], alignments: [unicode.Align]) -> Text {
