@@ -53,6 +53,84 @@ pub fn expect_tables_work(
   }
 }
 
+// A cut as it's asked for on the command line.
+pub data Rehearsal { pilots: Int, sample: List<u8>, links: List<Text>, at: Int }
+
+// The bytes that the source took in one round, and those that each site then had.
+data Round { sent: List<(Text, Int)>, known: Map<(Text, Text), Int> }
+
+// `feed[f]` is between `pilots[f]` and `pilots[f + 1]`.
+data Stream { pilots: List<List<Round>> = [], feed: List<List<Round>> = [], rounds: Int = 0 }
+
+pub fn last_round(map: Sketch, output: Str, cut: Rehearsal) -> Int {
+  send_stream(map, read_tables(output), cut).rounds
+}
+
+// Plays each receiver, frame by frame, and returns the lines that should end the output.
+pub fn rehearse(map: Sketch, output: Str, cut: Rehearsal) -> Text {
+  printed = read_tables(output)
+  stream = send_stream(map, printed, cut)
+  is_case = printed.cases.any(case => case.failed.sorted() == cut.links.sorted())
+  var text = "Cut of {cut.links.join(" ")} from round {cut.at}\n"
+  for receiver in map.receivers {
+    var kept = 0, ending = ""
+    for frame, feed in stream.feed {
+      ending = "with no table"
+
+      // A table is printed under its lowest case, before any table whose lowest is higher.
+      for case in printed.cases {
+        rows = printed.decoding[(receiver, case.number)]
+        if not decodes(rows, stream.pilots[frame] + stream.pilots[frame + 1]) { continue }
+        expect decodes(rows, feed)
+        kept += 1
+        ending = "on the table of case {case.number}"
+        break
+      }
+    }
+
+    if is_case { expect kept >= stream.feed.size - 2 }
+    text.add("  {receiver}: {kept}/{stream.feed.size} frames, ends {ending}\n")
+  }
+
+  text
+}
+
+fn decodes(rows: [Equation], rounds: [Round]) -> Bool {
+  rounds.all(round => rows.map(row => (row.name, evaluate(row, round.known) else -1)) == round.sent)
+}
+
+fn send_stream(map: Sketch, printed: Printed, cut: Rehearsal) -> Stream {
+  parts = printed.parts
+  pilots = List.filled_by(parts, k => List.filled_by(parts, part => u8(Int(part == k)))).join([])
+  var stream = Stream {}
+  for bytes in cut.sample.chunks(parts * parts * cut.pilots) {
+    stream.pilots.push(send(map, printed, cut, pilots, edit stream.rounds))
+    stream.feed.push(send(map, printed, cut, bytes, edit stream.rounds))
+  }
+
+  stream.pilots.push(send(map, printed, cut, pilots, edit stream.rounds))
+  stream
+}
+
+// Sends a byte of each part in each round, and counts the rounds.
+fn send(
+  map: Sketch,
+  printed: Printed,
+  cut: Rehearsal,
+  bytes: [u8],
+  edit count: Int,
+) -> List<Round> {
+  var rounds = List<Round>()
+  for taken in bytes.chunks(printed.parts) {
+    count += 1
+    sent = List.filled_by(printed.parts, part => ("x{part + 1}", Int(taken.get(part) else 0)))
+    failed = if count < cut.at { List<Text>() } else { copy cut.links }
+    rounds.push(Round { sent, known: deliver(map, printed.relays, failed, sent) })
+  }
+
+  rounds
+}
+
 fn expect_summary(map: Sketch, partial_count: Int, summary: Str) {
   receivers = map.receivers.size.with_noun("receiver")
   var failures = map.failures.size.with_noun("listed failure")
@@ -156,7 +234,11 @@ fn Printed.read_decoding(edit self, lines: [Str]) {
     (left, right) = line.cut('=')
     words = left.words().list()
     match (words[..], right) {
-      (["case" | "cases", _, ..], none) => cases = words[1..].flat_map(run => range(run))
+      (["case" | "cases", _, ..], none) => {
+        earlier = cases.first() else -1
+        cases = words[1..].flat_map(run => range(run))
+        expect cases.is_sorted() and cases[0] > earlier
+      }
       ([part], some(sum)) => for case in cases {
         @decoding.get_or_insert((site, case), []).push(equation(site, part, sum))
       }

@@ -661,6 +661,59 @@ test "a round after the closing pilots exits with 2, once there's a design" with
   })
 }
 
+// The model also checks that each frame that's kept is exact, and that a case loses at most two.
+test "a cut on a generated map goes as it does round by round" (seed: u32) with scenarios {
+  var rng = random.new(seed)
+  network = samples.random_network(seed, false)
+  pilots = rng.between(1, 3)
+  most = highest_rate(network) * pilots / (pilots + 1)
+  if most == 0 { return }
+  map = Sketch { ..Sketch.of(network).renamed(edit rng), rate: rng.between(most.ceil_div(2), most) }
+  with_tool(() => {
+    text = map.write(edit rng)
+    command =
+      "- --pilots {pilots} --sample feed{if rng.chance(0.3) { " --listed-only" } else { "" }}"
+    sample = rng.bytes(rng.between(1, 60))
+    write_file("feed", sample)
+    output = run_command(command, input: text).stdout
+
+    names = map.links.map(link => link.name)
+    any_links = rng.sample(names, rng.between(1, min(names.size, 4)))
+    for links in [any_links, rng.choice(map.failures) else any_links] {
+      var cut = installer.Rehearsal { pilots, sample, links, at: 1 }
+      last = installer.last_round(map, output, cut)
+      cut_command = "{command} --cut {links.join(",")} --at"
+      expect run_command("{cut_command} {last + 1}", input: text).stderr.ends_with(" {last}\n")
+      for at in [rng.between(1, last), rng.between(1, last), last] {
+        cut.at = at
+        expect run_command("{cut_command} {at}", input: text) == CommandResult {
+          exit_code: 0,
+          stdout: "{output}\n{installer.rehearse(map, output, cut)}",
+        }
+      }
+    }
+  })
+}
+
+test "a cut of the islands' links goes as it does round by round, whenever it comes"
+    with scenarios {
+  var rng = random.new(0)
+  text = islands_text.replace("rate 20", "rate 10")
+  map = Sketch.of(map_file.parse(text))
+  links = each("north", "deep", "sound minch", "north middle").words().map(link => "{link}")
+  var cut = installer.Rehearsal { pilots: 1, sample: rng.bytes(21), links, at: 1 }
+  with_tool(() => {
+    write_file("feed", cut.sample)
+    command = "- --pilots 1 --sample feed"
+    output = run_command(command, input: text).stdout
+    for at in 1..=installer.last_round(map, output, cut) {
+      cut.at = at
+      expect run_command("{command} --cut {links.join(",")} --at {at}", input: text).stdout
+        == "{output}\n{installer.rehearse(map, output, cut)}"
+    }
+  })
+}
+
 test "a reader that goes away ends the tool with 141" with scenarios {
   with_tool(() => {
     process = start_command("butterfly.map")
