@@ -2,7 +2,9 @@
 import ./design { Design, Rule, Term }
 import ./field { multiply }
 import ./network { Case }
-import ./promises { carried, decodes, mixed, restores, restores_every_round, rows_for }
+import ./promises {
+  always_decodes, carried, is_decoded, mixed, restores, restores_every_round, rows_for,
+}
 
 // The round in which this part's byte is 1, and the others are 0.
 pub spec fn unit(size: Size, part: Int) -> [u8] {
@@ -36,36 +38,49 @@ pub proof fn units_are_enough(design: Design, index: Int, case: Case) {
   require every part in 0..design.parts { restores(design, index, case, unit(design.parts, part)) }
   claim restores_every_round(design, index, case)
 
-  prove every round: [u8] {
-    if round.size == design.parts { restores(design, index, case, round) }
+  prove every decoder in design.decoders {
+    always_decodes(design, rows_for(decoder, index), case)
   } by {
-    start_is_restored(design, index, case, round, round.size)
+    units_are_enough_for(design, rows_for(decoder, index), case)
+  }
+}
+
+// The same, for one table.
+pub proof fn units_are_enough_for(design: Design, rows: [List<Term>], case: Case) {
+  require design.parts > 0
+  require every part in 0..design.parts { is_decoded(design, rows, case, unit(design.parts, part)) }
+  claim always_decodes(design, rows, case)
+
+  prove every round: [u8] {
+    if round.size == design.parts { is_decoded(design, rows, case, round) }
+  } by {
+    start_is_decoded(design, rows, case, round, round.size)
   }
 }
 
 // Each longer start is the one before it, plus a multiple of a unit. The empty one is a unit plus
 // itself.
-proof fn start_is_restored(design: Design, index: Int, case: Case, round: [u8], count: Int) {
+proof fn start_is_decoded(design: Design, rows: [List<Term>], case: Case, round: [u8], count: Int) {
   require design.parts > 0, round.size == design.parts, 0 <= count <= round.size
-  require every part in 0..design.parts { restores(design, index, case, unit(design.parts, part)) }
+  require every part in 0..design.parts { is_decoded(design, rows, case, unit(design.parts, part)) }
   decreases count
-  claim restores(design, index, case, start_of(round, count))
+  claim is_decoded(design, rows, case, start_of(round, count))
 
   if count == 0 {
     first = unit(design.parts, 0)
-    sum_is_restored(design, index, case, start_of(round, 0), first, 1, first)
+    sum_is_decoded(design, rows, case, start_of(round, 0), first, 1, first)
   } else {
-    start_is_restored(design, index, case, round, count - 1)
+    start_is_decoded(design, rows, case, round, count - 1)
     field.zero_and_one(round[count - 1])
     next = unit(design.parts, count - 1)
     shorter = start_of(round, count - 1)
-    sum_is_restored(design, index, case, start_of(round, count), shorter, round[count - 1], next)
+    sum_is_decoded(design, rows, case, start_of(round, count), shorter, round[count - 1], next)
   }
 }
 
-proof fn sum_is_restored(
+proof fn sum_is_decoded(
   design: Design,
-  index: Int,
+  rows: [List<Term>],
   case: Case,
   sum: [u8],
   x: [u8],
@@ -73,19 +88,16 @@ proof fn sum_is_restored(
   y: [u8],
 ) {
   require is_sum(sum, x, factor, y),
-    restores(design, index, case, x),
-    restores(design, index, case, y)
-  claim restores(design, index, case, sum)
+    is_decoded(design, rows, case, x),
+    is_decoded(design, rows, case, y)
+  claim is_decoded(design, rows, case, sum)
 
   carrying_is_linear(design.rules, case, sum, x, factor, y)
   of_sum = carried(design.rules, case, sum)
   of_x = carried(design.rules, case, x)
   of_y = carried(design.rules, case, y)
-  prove every decoder in design.decoders { decodes(rows_for(decoder, index), of_sum, sum) } by {
-    rows = rows_for(decoder, index)
-    prove every part in 0..sum.size { mixed(rows[part], of_sum) == sum[part] } by {
-      mixing_is_linear(rows[part], of_sum, of_x, factor, of_y)
-    }
+  prove every part in 0..sum.size { mixed(rows[part], of_sum) == sum[part] } by {
+    mixing_is_linear(rows[part], of_sum, of_x, factor, of_y)
   }
 }
 

@@ -92,7 +92,7 @@ pub proof fn cases_are_enough(network: Network, design: Design) {
 }
 
 // The order in which a case lists its links makes no difference to what's carried.
-proof fn same_links_restore(design: Design, index: Int, case: Case, down: Case) {
+pub proof fn same_links_restore(design: Design, index: Int, case: Case, down: Case) {
   require are_same_links(case.failed, down.failed), restores_every_round(design, index, case)
   claim restores_every_round(design, index, down)
 

@@ -108,6 +108,17 @@ pub spec fn restores(design: Design, index: Int, case: Case, round: [u8]) -> Boo
   }
 }
 
+// While this case lasts, these rows of a table give back whatever the source was given.
+pub spec fn always_decodes(design: Design, rows: [List<Term>], case: Case) -> Bool {
+  every round: [u8] {
+    if round.size == design.parts { is_decoded(design, rows, case, round) }
+  }
+}
+
+pub spec fn is_decoded(design: Design, rows: [List<Term>], case: Case, round: [u8]) -> Bool {
+  decodes(rows, carried(design.rules, case, round), round)
+}
+
 pub spec fn decodes(rows: [List<Term>], signals: [u8], round: [u8]) -> Bool {
   rows.size == round.size
     and every part in 0..round.size { mixed(rows[part], signals) == round[part] }

@@ -14,17 +14,30 @@ pub data Reception { kept: Size, last_table: Size? }
 // alone. All those that are earlier are received alike, and so are all those that are later.
 pub fn run(design: Design, frames: Frames, cut: Cut, sample: [u8]) -> List<Reception> {
   require frames.parts == design.parts, frames.size == sample.size
+  claim result.size == design.decoders.size
+
+  // A cut that's one of the cases costs no receiver more than two frames.
+  claim if pilots.is_survived(design, cut) {
+    every reception in result { frames.count() - reception.kept <= 2 }
+  }
 
   hit = frames.frame_of(cut.at)
   var receptions = List.filled(design.decoders.size, Reception { kept: 0, last_table: none })
   var first = 0
-  for end in [hit - 1, hit, hit + 1, frames.count()] {
+  ends = [hit - 1, hit, hit + 1, frames.count()]
+  for done, end in ends {
+    invariant receptions.size == design.decoders.size
+    invariant first == if done == 0 { 0 } else { max(ends[done - 1], 0) }
+    invariant if pilots.is_survived(design, cut) {
+      every reception in receptions { first - reception.kept <= (first - (hit - 1)).clamp(0, 2) }
+    }
+
     if end <= first { continue }
     tables = receive(design, frames, cut, first, end, sample)
-    for receiver, table in tables {
-      if table is not none { receptions[receiver].kept += end - first }
-      receptions[receiver].last_table = table
-    }
+    receptions = List.filled_by(tables.size, receiver => {
+      gained = if tables[receiver] is none { 0 } else { end - first }
+      Reception { kept: receptions[receiver].kept + gained, last_table: tables[receiver] }
+    })
 
     first = end
   }
@@ -42,10 +55,13 @@ fn receive(
   end: Size,
   sample: [u8],
 ) -> List<Size?> {
-  before = pilots.send(design, cut, frames.start(first))
-  after = pilots.send(design, cut, frames.start(end))
-  tables = design.decoders.map(decoder => pilots.choose(decoder, before, after))
+  require frames.parts == design.parts, first < end <= frames.count()
+  claim result.size == design.decoders.size
+  claim if pilots.is_survived(design, cut) and not (first <= frames.frame_of(cut.at) <= end) {
+    every table in result { table is not none }
+  }
 
+  tables = pilots.tables_between(design, cut, frames.start(first), frames.start(end))
   (from, to) = (frames.bytes_before(frames.start(first)), frames.bytes_before(frames.start(end)))
   cut_from = frames.bytes_before(cut.at).clamp(from, to)
   wrong_before = drill.push(design, Case { failed: [] }, tables, sample[from..cut_from])
