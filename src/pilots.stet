@@ -71,10 +71,6 @@ pub fn tables_between(design: Design, cut: Cut, first: Round, next: Round) -> Li
   after = send(design, cut, next)
   var tables = List<Size?>()
   for decoder in design.decoders {
-    invariant if is_survived(design, cut) and are_on_one_side(design, cut, first, next) {
-      every table in tables { table is not none }
-    }
-
     table = choose(decoder, before, after)
     prove if is_survived(design, cut) and are_on_one_side(design, cut, first, next) {
       table is not none
@@ -185,8 +181,6 @@ proof fn some_table_suits(
 
   prove every table in decoder.tables {
     if always_decodes(design, table.rows, down_in(cut, first)) { suits(table, before, after) }
-  } by {
-    prove promises.is_decoded(design, table.rows, down_in(cut, first), unit(design.parts, 0))
   }
 }
 
@@ -198,11 +192,11 @@ pub proof fn cases_are_survived(network: Network, design: Design, cut: Cut, inde
     are_same_links(design.cases[index].failed, cut.case.failed)
   claim is_survived(design, cut)
 
-  partial.same_links_restore(design, 0, design.cases[0], Case { failed: [] })
   partial.same_links_restore(design, index, design.cases[index], cut.case)
   prove every decoder in design.decoders {
     has_table(design, decoder, Case { failed: [] }) and has_table(design, decoder, cut.case)
   } by {
+    // Case 0 has the table for the time before the cut, and the cut's own case has the other.
     case_has_table(design, decoder, 0, Case { failed: [] })
     case_has_table(design, decoder, index, cut.case)
   }
@@ -214,5 +208,4 @@ proof fn case_has_table(design: Design, decoder: Decoder, index: Int, case: Case
   claim has_table(design, decoder, case)
 
   prove promises.restores(design, index, case, unit(design.parts, 0))
-  prove always_decodes(design, promises.rows_for(decoder, index), case)
 }

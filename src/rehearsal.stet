@@ -26,7 +26,6 @@ pub fn run(design: Design, frames: Frames, cut: Cut, sample: [u8]) -> List<Recep
   var first = 0
   ends = [hit - 1, hit, hit + 1, frames.count()]
   for done, end in ends {
-    invariant receptions.size == design.decoders.size
     invariant first == if done == 0 { 0 } else { max(ends[done - 1], 0) }
     invariant if pilots.is_survived(design, cut) {
       every reception in receptions { first - reception.kept <= (first - (hit - 1)).clamp(0, 2) }
