@@ -1,6 +1,6 @@
 # cablecut
 
-Designs fixed mixing rules for a small network of one-way links, so that every receiver survives the link failures that you list, or any part of one, without rerouting or resending. Relays follow the same rules whatever has failed. A receiver only switches to another decoding table.
+Designs fixed mixing rules for a small network of one-way links, so that every receiver survives the link failures that you list, or any part of one, without rerouting or resending. Relays follow the same rules whatever has failed. A receiver only switches to another decoding table. It goes by the cable alarms, or with `--pilots` by what arrives.
 
     stet build -o tmp/cablecut
     tmp/cablecut maps/islands.map
@@ -64,45 +64,67 @@ A partial failure is some, but not all, of the links of one `fail` line, such as
 
 The hops show the delay. A lane whose rule names no lane has one hop, and any other has one more than the most among the lanes in its rule. The number that's printed is the most among all the lanes. It can be far more than the number of sites: a one-way ring of 8, with a rate of 9,953 on links of 10,000, takes 2,052.
 
+## Pilots
+Without pilots, a receiver has to be told its case, and it decodes wrongly until the alarm comes. With `--pilots N`, where N is from 1 to 1,000,000, it finds its own table.
+
+The stream then goes in frames. With P parts, a frame is P pilot rounds and then P × N feed rounds. The last frame may be short, and P more pilots close it. In pilot K the source sends 01 as xK, and 00 as the other parts. Relays treat every round alike.
+
+A receiver holds a frame until the next pilots have arrived. It uses its first printed table that gives back the pilots on both sides of the frame, and drops the frame if none does. The receivers in the table of cases choose in this way too. So a larger N takes less capacity, but frames are held for longer, and more is lost with each one that's dropped.
+
+Whichever links are cut at one moment, listed or not, every frame that a receiver keeps is exact. If the cut is one of the cases, no receiver drops more than two frames. **Two changes within one frame can go unnoticed,** such as a link that drops and returns. The pilots on both sides may then look right, and the frame is kept with wrong bytes.
+
+`rate` is the feed alone, so the links have to carry exactly rate × (N + 1) / N. That decides the parts, the lanes and the loads. A refusal for capacity ends with the highest rate that fits, if there is one. The map above is full, so with `--pilots 10` it's offered rate 18.
+
+`--cut a,b` rehearses a cut of any links. They deliver zeros from round `--at R` on, which is 1 by default. Rounds count from 1, pilots included. The design doesn't change, and the sample is pushed through once more, with no receiver told. At rate 18, `--pilots 10 --cut north --at 2000` ends the output with:
+
+    Cut of north from round 2000
+      skye: 1639/1639 frames, ends on the table of case 1
+
+Each line gives the frames that were kept, out of all, and the last frame's table, which is named by its lowest case. If that frame was dropped, it says `ends with no table`. Dropped frames are still exit 0.
+
+## Exit codes and limits
 | Exit code | Meaning |
 |-|-|
 | 0 | The design was accepted. |
 | 1 | The demand is beyond capacity. Each receiver and failure that's short is listed, with the bottleneck links. |
-| 2 | The command line or the map has a mistake, a file can't be read, or the sample is empty. |
+| 2 | The command line or the map has a mistake, a file can't be read, or the sample is empty. That includes `--cut` without `--pilots`, `--at` without `--cut`, a link of `--cut` that's unknown, repeated or empty, and a round after the closing pilots. |
 | 3 | The capacity is there, but no design was found. |
 | 4 | The output couldn't be written. |
 
 There are four reasons for a 3:
 - **A `fail` line has more than 10 links.** Ten make 1,022 partial failures, and each further link doubles that. The message shows the first such line. `--listed-only` lifts the limit.
-- **The stream would need more than 256 parts.** That happens when the rate uses nearly all of unevenly sized links. Links of 155 and 622 need 777 parts for a rate of 777, and 5 for a rate of 775. The message gives the highest rate that's within the limit. `--max-parts N` sets another limit, but the tables and the memory grow with the square of the number of parts, and the time with its cube.
+- **The stream would need more than 256 parts.** That happens when the rate uses nearly all of unevenly sized links. Links of 155 and 622 need 777 parts for a rate of 777, and 5 for a rate of 775. The message gives the highest rate that's within the limit, if there is one. `--max-parts N` sets another limit, but the tables and the memory grow with the square of the number of parts, and the time with its cube.
 - **A mixture would feed into itself.** Maps may have loops. Routes are laid again to avoid this, and the stream goes in more parts if that frees a lane. But sometimes it can't be avoided, as in maps/one-way-ring.map, which is completely full. The message names the loop. A stream that's split further for this may circle the loop once for each part within a round, which adds delay. The search can also miss a way that exists, and may find it if the `receiver` or `fail` lines are in another order.
 - **The 256 byte values ran out.** That takes more than 255 pairs of a receiver and a case on one lane, and in practice it has taken thousands. Partial failures count as cases here. Sixteen parallel links of which any eight may fail are enough. So was a mesh of 50 sites and 200 two-way cables, with 49 receivers and no capacity to spare.
 
-On four cores, a map of 100 sites, 33 receivers and 200 failures of two links takes about 0.1 s. Time and memory grow with the number of cases, so with 10 links in each failure it takes 30 s and 3 GB. Pushing 1 GB through the eight cases of maps/islands.map takes about 0.5 s. The sample is held in memory.
+On four cores, a map of 100 sites, 33 receivers and 200 failures of two links takes about 0.1 s. Time and memory grow with the number of cases, so with 10 links in each failure it takes 30 s and 3 GB. Pushing 1 GB through the eight cases of maps/islands.map takes about 0.5 s. The sample is held in memory. Any two of 45 two-way cables (9,046 cases, 19 receivers) take about 0.5 s in two parts, with or without pilots. But on a nearly full map, pilots can call for more parts, and that one takes 5 s in eleven.
 
 ## How it works
-Maximum flows find any bottleneck, and the fewest parts (src/capacity.stet). Each receiver gets separate paths for each listed case (paths), which are laid on shared lanes (wiring, routing). The same paths serve the partial failures (partial). Multipliers are chosen lane by lane, so that each receiver's mixtures stay independent in each case (multipliers). A separate check then accepts the design (check), and vector code pushes the sample through it (drill).
+Maximum flows find any bottleneck, and the fewest parts (src/capacity.stet). Each receiver gets separate paths for each listed case (paths), which are laid on shared lanes (wiring, routing). The same paths serve the partial failures (partial). Multipliers are chosen lane by lane, so that each receiver's mixtures stay independent in each case (multipliers). A separate check then accepts the design (check), and vector code pushes the sample through it (drill). Receivers choose their tables by the pilots (pilots), and a cut is followed through the stream's frames (frames, rehearsal).
 
 ## What's proved, and what's tested
 It's **proved** that:
 - A map that's read has every link, capacity, receiver and failure in its text, in their order, with its source and rate, and nothing else. No statement is skipped, and case 0 has no failure (src/wording.stet).
 - Tables are printed only from the design that was accepted for that map, so a refusal prints none. The last table reports on the sample that was read, pushed through that design, and that sample is never empty. Capacity is blamed exactly when bottlenecks were found (`run` in src/main.stet, and `plan` in src/planner.stet).
 - The number of hops that's worked out for a design is the length of its longest chain of lanes, where each is in the rule of the next (src/design.stet). That the printed number matches the printed rules is only tested.
+- With pilots, a receiver chooses the first of its tables that gives back the pilots on both sides of a frame, and none only if there's no such table. Whichever links are cut at one moment, that table decodes any bytes exactly, in every round between those pilots (src/pilots.stet).
 - The search never tries more parts than the limit, and it's allowed fewer retries around a loop when there are many parts. No running time is proved.
 
 The search isn't proved. Its answer is **checked on every run**, and the program panics if a check fails. It's **proved** that what passes those checks has these properties (src/promises.stet, and `is_real` in src/capacity.stet):
 - Every receiver decodes every possible stream exactly, with no failure and in each listed one, from a single set of relay rules. Without `--listed-only`, there's also a case for whichever links of one listed failure are down, and the same holds for it (src/partial.stet).
 - A relay or a receiver uses only what has reached it in that round.
-- No link carries more than its capacity.
-- A refusal for capacity names at least one bottleneck, for a receiver and a listed case of the map. Its links add up to less than the rate, and every working path to that receiver goes through one of them.
+- No link carries more than its capacity, pilots included.
+- If a cut is one of the cases, each receiver finds a table wherever the pilots on both sides are all before the cut, or all after it (src/pilots.stet). A rehearsal counts at most two dropped frames for it (src/rehearsal.stet).
+- A refusal for capacity names at least one bottleneck, for a receiver and a listed case of the map. Its links add up to less than the rate with any pilots, and every working path to that receiver goes through one of them.
 
 The proofs start at the map's bytes, and stop where a design or a refusal is turned into text. None of them says that any map is accepted. These are **only tested**:
 - That a well-formed map is read at all, and which mistakes are refused. Generated maps are written with awkward names, spacing and comments, and read back. Odd line breaks, and names that look the same, are tried too, since the proof only sees bytes and lines that end with LF.
 - The text of the tables. A separate reader follows the printed tables on generated maps, checks the loads, counts the hops, cuts the links that the last table names for each case, and sends bytes through.
+- Where the frames fall, reading `--cut` and `--at`, and the lines that report a cut. A rehearsal takes the frames well before the cut together, and those after it too. The separate reader plays each receiver round by round instead, on generated maps, and has to print the same lines. That the frames which are kept give back the sample is also checked on every run.
 - The order of the partial failures, that none is repeated or spans two lines, and the limit of 10 links. The order is compared with a plain search on generated maps.
 - The text of a refusal, and the exit codes. Bottlenecks are read back from the message on generated maps, and each reason for a 3 is reached from one map.
 - That the multiplication which the proofs use is that of GF(256) modulo 0x11d. Every pair of bytes is tried.
-- That a small map with the capacity and no loops is accepted, that every bottleneck is found, that the parts are the fewest, and that the rate which is offered is the highest. These are compared with brute force on small generated maps.
+- That a small map with the capacity and no loops is accepted, that every bottleneck is found, that the parts are the fewest, and that a rate which is offered, for too many parts or for too little capacity, is the highest. These are compared with brute force on small generated maps.
 - That a map of two-way cables is accepted if it has the capacity, when each cable has the same capacity both ways and any one may be cut. This is tried on generated maps of up to 30 sites with nothing to spare, and on a few larger ones. It isn't guaranteed, since any reason for a 3 could still apply.
 - That a small one-way ring is only refused if it has to be, by brute force, and that a plain ring with room to spare is accepted.
 - Reading the sample, and the vector code that pushes it, which is compared with a plain version.
