@@ -30,6 +30,10 @@ spec fn leads_to(network: Network, case: Case, path: [LinkId], site: SiteId) -> 
     and leads_to(network, case, path[..path.size - 1], link.from)
 }
 
+// In this case, all that reaches the receiver has to pass through these links, which hold fewer
+// whole lanes than there are parts. They may have the capacity all the same.
+pub data LaneShortage { receiver: SiteId, case: Case, links: List<LinkId>, lanes: Int }
+
 // A maximum flow that fell short, and the sites to which it could still have sent more.
 data Shortfall { receiver: SiteId, case: Case, is_near: List<Bool> }
 
@@ -60,6 +64,33 @@ pub fn highest_carried_rate(network: Network) -> Amount? {
   }
 
   slower.rate
+}
+
+// Returns a shortage for each receiver and case that has too few whole lanes for this many parts.
+// As with bottlenecks, a receiver that's always short has only one case listed.
+pub fn lane_shortages(network: Network, parts: Size) -> List<LaneShortage> {
+  var arriving = List.filled(network.sites.size, List<LinkId>())
+  for id, link in network.links { arriving[link.to].push(id) }
+
+  var found = List<LaneShortage>()
+  for short in shortfalls(network, network.useful_lanes(parts), parts) {
+    is_near = without_dead_ends(network, arriving, short)
+    shortage = shortage_at(network, parts, short.receiver, short.case, is_near)
+    found.push(shortage else panic("a maximum flow is as large as its minimum cut"))
+  }
+
+  found
+}
+
+// A link that's too small for one lane stops a flow even if it's no way to the receiver. So that it
+// isn't blamed, this counts a site as near unless it leads to the receiver through far ones alone.
+fn without_dead_ends(network: Network, arriving: [List<LinkId>], short: Shortfall) -> List<Bool> {
+  far = graph.reachable([short.receiver], site => {
+    working = arriving[site].filter(id => not short.case.failed.has(id))
+    working.map(id => network.links[id].from).filter(from => not short.is_near[from])
+  })
+
+  List.filled_by(network.sites.size, site => not far.has(site))
 }
 
 // The fewest parts into which the stream can be split, so that whole lanes are enough in every
@@ -143,6 +174,23 @@ fn bottleneck_at(network: Network, receiver: SiteId, case: Case, is_near: [Bool]
   }
 
   Bottleneck { receiver, case, links, capacity }
+}
+
+// The same, if those links hold too few whole lanes for this many parts.
+fn shortage_at(
+  network: Network,
+  parts: Size,
+  receiver: SiteId,
+  case: Case,
+  is_near: [Bool],
+) -> LaneShortage? {
+  if not network.receivers.has(receiver) or not network.cases.has(case) { return none }
+  if not is_near[network.source] or is_near[receiver] { return none }
+  links = crossing_links(network, case, is_near)
+  limits = network.lane_limits(parts)
+  lanes = links.sum(id => Int(limits[id]))
+  if lanes >= parts { return none }
+  LaneShortage { receiver, case, links, lanes }
 }
 
 fn crossing_links(network: Network, case: Case, is_near: [Bool]) -> List<LinkId> {

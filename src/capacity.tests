@@ -21,12 +21,17 @@ test "the named links cut the receiver off, and each is needed for that" (
 ) {
   network = samples.random_network_and_pilots(seed, has_loops)
   for found in bottlenecks(network) {
-    closed = found.case.failed + found.links
-    expect not samples.is_reachable(network, found.receiver, closed)
+    expect_cut_off(network, found.receiver, found.case, found.links)
     expect found.links.sum(link => Int(network.links[link].capacity)) == found.capacity
-    for link in found.links {
-      expect samples.is_reachable(network, found.receiver, closed.filter(other => other != link))
-    }
+  }
+}
+
+// Checks that the links cut the receiver off, and that each is needed for that.
+fn expect_cut_off(network: Network, receiver: SiteId, case: Case, links: [LinkId]) {
+  closed = case.failed + links
+  expect not samples.is_reachable(network, receiver, closed)
+  for link in links {
+    expect samples.is_reachable(network, receiver, closed.filter(other => other != link))
   }
 }
 
@@ -53,6 +58,51 @@ test "pilots can take the demand beyond the largest capacity" {
   map = map_file.parse("source a\nrate 4294967295\nreceiver b\n{links}")
   network = Network { ..map, pilots: each(1, 1_000_000) }
   expect bottlenecks(network).map(found => found.case.failed) == [[1]]
+}
+
+test "a shortage of lanes is found exactly where a plain search finds one" (
+  seed: u32,
+  has_loops: Bool,
+) {
+  network = samples.random_network_and_pilots(seed, has_loops)
+  parts = each(1, 2, 3, 7, 256)
+  var expected = List<(SiteId, Case, Int)>()
+  for receiver in network.receivers {
+    is_always_short = samples.plain_lanes(network, receiver, network.cases[0], parts) < parts
+    for case in network.cases.first_items(if is_always_short { 1 } else { network.cases.size }) {
+      lanes = samples.plain_lanes(network, receiver, case, parts)
+      if lanes < parts { expected.push((receiver, case, lanes)) }
+    }
+  }
+
+  shortages = lane_shortages(network, parts)
+  expect shortages.map(found => (found.receiver, found.case, found.lanes)) == expected
+  for found in shortages {
+    expect_cut_off(network, found.receiver, found.case, found.links)
+  }
+}
+
+test "a link that's too small for a lane isn't blamed if it's no way to the receiver" {
+  network = map_file.parse("""
+    source hub
+    rate 10
+    receiver skye
+    link a hub -> skye 7
+    link spur hub -> rock 1
+    link b hub -> skye 4
+    """)
+
+  expect lane_shortages(network, 2).map(found => (found.links, found.lanes)) == [([0, 2], 1)]
+}
+
+test "a split that has the lanes is rejected" {
+  network = map_file.parse("source a\nrate 2\nreceiver c\nlink ab a -> b 2\nlink bc b -> c 1")
+  case = network.cases[0]
+  expect shortage_at(network, 2, 2, case, [true, true, false])?.links == [1]
+  expect shortage_at(network, 2, 2, case, [true, false, false]) is none
+  expect shortage_at(network, 2, 2, case, [true, true, true]) is none
+  expect shortage_at(network, 2, 2, case, [false, true, false]) is none
+  expect shortage_at(network, 2, 2, Case { failed: [0] }, [true, false, false]) is none
 }
 
 // For a source that's joined to its receiver by links of these capacities.
