@@ -1,4 +1,5 @@
-// cablecut MAP [--sample FILE] [--max-parts N] [--listed-only] [--pilots N [--cut LINKS [--at R]]]
+// cablecut MAP [--sample FILE] [--parts N] [--max-parts N] [--listed-only]
+//   [--pilots N [--cut LINKS [--at R]]]
 import cli
 import io
 import random
@@ -16,7 +17,8 @@ import ./wording
 // Designs fixed mixing rules with which every receiver survives the link failures that MAP lists.
 data Options {
   map: cli.FileOrDash,
-  sample: cli.File?,  // the data to push through each failure, in place of random bytes
+  sample: cli.File?,          // the data to push through each failure, in place of random bytes
+  parts: planner.PartCount?,  // split the stream into exactly N parts
   // split the stream into at most N parts
   max_parts: planner.PartLimit = planner.default_max_parts,
   listed_only: Bool,  // leave out the cases in which only some of a failure's links are down
@@ -26,11 +28,13 @@ data Options {
   at: Round?,         // the first round in which they deliver zeros, 1 by default
 }
   where cut is none or pilots is not none, "--cut needs --pilots",
-    at is none or cut is not none, "--at needs --cut"
+    at is none or cut is not none, "--at needs --cut",
+    parts is not some(count) or count <= max_parts, "--parts is more than --max-parts"
 
 Options is cli.Cli {
   map as "MAP",
   sample as "--sample FILE",
+  parts as "--parts N",
   max_parts as "--max-parts N",
   listed_only as "--listed-only",
   pilots as "--pilots N",
@@ -122,15 +126,16 @@ fn print(text: Str) {
 
 fn run(options: Options) {
   // The plan is for the map that was read, and the tables are for that map and that plan's design.
-  claim before planner.plan(planned, max_parts, listed_only) {
+  claim before planner.plan(planned, max_parts, listed_only, parts) {
     max_parts == options.max_parts
       and listed_only == options.listed_only
+      and parts == options.parts
       and any read_map returned map { planned == Network { ..map, pilots: options.pilots } }
   }
 
-  claim before report.tables(network, design) { planner.plan(network, _, _) returned design }
+  claim before report.tables(network, design) { planner.plan(network, _, _, _) returned design }
   claim before report.drill_table(network, design, _, _) {
-    planner.plan(network, _, _) returned design
+    planner.plan(network, _, _, _) returned design
   }
 
   claim before print(text) {
@@ -162,7 +167,7 @@ fn run(options: Options) {
 
   // A cut is rehearsed on that same design and sample.
   claim before rehearse(network, design, cut, sample) {
-    planner.plan(network, _, _) returned design
+    planner.plan(network, _, _, _) returned design
       and read_sample returned sample
       and read_cut(network, _, _) returned cut
   }
@@ -181,10 +186,12 @@ fn run(options: Options) {
   }
 
   sample = read_sample(options.sample)
-  design = planner.plan(network, options.max_parts, options.listed_only) catch refusal {
+  design = planner.plan(
+    network, options.max_parts, options.listed_only, options.parts,
+  ) catch refusal {
     outcome: Outcome = match refusal {
       :over_capacity(_) => :over_capacity
-      :too_wide(_) | :too_fine(_) | :looped(_) | :crowded(_) => :not_found
+      :too_few_lanes(_) | :too_wide(_) | :too_fine(_) | :looped(_) | :crowded(_) => :not_found
     }
 
     fail Stop { outcome, message: report.refusal(network, refusal) }

@@ -714,6 +714,283 @@ test "a cut of the islands' links goes as it does round by round, whenever it co
   })
 }
 
+const uneven_text =
+  "source hub\nrate 10\nreceiver skye\nlink a hub -> skye 7\nlink b hub -> skye 4\n"
+
+test "the stream goes in the parts that are asked for, though fewer would do" with scenarios {
+  map = "source hub\nrate 10\nreceiver skye\nlink a hub -> cape 10\nlink b cape -> skye 25\n"
+  with_tool(() => {
+    expect run_command("- --parts 4", input: map) == CommandResult {
+      exit_code: 0,
+      stdout: """
+        Rate 10 from hub to 1 receiver, with 0 listed failures.
+        The stream goes in equal parts x1 to x4. LINK.N is a lane of a link, the size of one part.
+        Multipliers are hex bytes in GF(256) modulo 0x11d, + is XOR, and a failed link gives 0.
+        A round takes at most 2 hops.
+
+        Relay rules, the same in every case
+          relay   load  lane  sends
+          hub    10/10  a.1   = x1
+                        a.2   = x2
+                        a.3   = x3
+                        a.4   = x4
+          cape   10/25  b.1   = a.1
+                        b.2   = a.2
+                        b.3   = a.3
+                        b.4   = a.4
+
+        Decoding at skye
+          case 0
+            x1 = b.1
+            x2 = b.2
+            x3 = b.3
+            x4 = b.4
+
+        Sample of 65,536 bytes, pushed through each case
+          case  dark lanes  receivers exact  failure
+             0           0              1/1  no failure
+
+        """,
+    }
+  })
+}
+
+test "each link has as many whole lanes as fit on it" with scenarios {
+  with_tool(() => {
+    expect run_command("- --parts 8", input: uneven_text) == CommandResult {
+      exit_code: 0,
+      stdout: """
+        Rate 10 from hub to 1 receiver, with 0 listed failures.
+        The stream goes in equal parts x1 to x8. LINK.N is a lane of a link, the size of one part.
+        Multipliers are hex bytes in GF(256) modulo 0x11d, + is XOR, and a failed link gives 0.
+        A round takes at most 1 hop.
+
+        Relay rules, the same in every case
+          relay  load  lane  sends
+          hub     7/7  a.1   = x1
+                       a.2   = x2
+                       a.3   = x3
+                       a.4   = x4
+                       a.5   = x5
+                  4/4  b.1   = x6
+                       b.2   = x7
+                       b.3   = x8
+
+        Decoding at skye
+          case 0
+            x1 = a.1
+            x2 = a.2
+            x3 = a.3
+            x4 = a.4
+            x5 = a.5
+            x6 = b.1
+            x7 = b.2
+            x8 = b.3
+
+        Sample of 65,536 bytes, pushed through each case
+          case  dark lanes  receivers exact  failure
+             0           0              1/1  no failure
+
+        """,
+    }
+  })
+}
+
+test "asking for the fewest parts gives the usual tables" with scenarios {
+  map = """
+    source mainland
+    rate 20
+    receiver skye
+    link north mainland -> skye 10
+    link south mainland -> skye 10
+    link out mainland -> reef 10
+    link back reef -> skye 10
+    fail north
+    fail south
+    fail out back
+    """
+
+  with_tool(() => {
+    expect run_command("- --parts 2", input: map) == CommandResult {
+      exit_code: 0,
+      stdout: """
+        Rate 20 from mainland to 1 receiver, with 3 listed failures and 2 partial failures.
+        The stream goes in equal parts x1 to x2. LINK.N is a lane of a link, the size of one part.
+        Multipliers are hex bytes in GF(256) modulo 0x11d, + is XOR, and a failed link gives 0.
+        A round takes at most 2 hops.
+
+        Relay rules, the same in every case
+          relay      load  lane     sends
+          mainland  10/10  north.1  = x1
+                    10/10  south.1  = x1 + x2
+                    10/10  out.1    = x2
+          reef      10/10  back.1   = out.1
+
+        Decoding at skye
+          cases 0, 3-5
+            x1 = north.1
+            x2 = north.1 + south.1
+          case 1
+            x1 = south.1 + back.1
+            x2 = back.1
+          case 2
+            x1 = north.1
+            x2 = back.1
+
+        Sample of 65,536 bytes, pushed through each case
+          case  dark lanes  receivers exact  failure
+             0           0              1/1  no failure
+             1           1              1/1  fail north
+             2           1              1/1  fail south
+             3           2              1/1  fail out back
+             4           1              1/1  fail out
+             5           1              1/1  fail back
+
+        """,
+    }
+  })
+}
+
+test "frames and a rehearsed cut follow from the parts that are asked for" with scenarios {
+  with_tool(() => {
+    write_file("feed", fox.repeat(4))
+    command = "- --parts 2 --pilots 10 --sample feed --cut a --at 30"
+    expect run_command(command, input: twin_text) == CommandResult {
+      exit_code: 0,
+      stdout: """
+        Rate 10 from hub to 2 receivers, with 2 listed failures.
+        The stream goes in equal parts x1 to x2. LINK.N is a lane of a link, the size of one part.
+        Multipliers are hex bytes in GF(256) modulo 0x11d, + is XOR, and a failed link gives 0.
+        A round takes at most 2 hops.
+        A frame is 2 pilot rounds and 20 feed rounds. Pilot K has 01 as xK, and 00 elsewhere.
+        A receiver uses its first table that gives back the pilots on both sides of a frame.
+
+        Relay rules, the same in every case
+          relay   load  lane  sends
+          hub    11/12  a.1   = x1
+                        a.2   = x2
+                 11/12  b.1   = x1
+                        b.2   = x2
+          skye   11/11  c.1   = a.1 + 02*b.1
+                        c.2   = a.2 + 02*b.2
+
+        Decoding at skye
+          cases 0, 2
+            x1 = a.1
+            x2 = a.2
+          case 1
+            x1 = b.1
+            x2 = b.2
+
+        Decoding at lewis
+          case 0
+            x1 = f4*c.1
+            x2 = f4*c.2
+          case 1
+            x1 = 8e*c.1
+            x2 = 8e*c.2
+          case 2
+            x1 = c.1
+            x2 = c.2
+
+        Sample of 140 bytes, pushed through each case
+          case  dark lanes  receivers exact  failure
+             0           0              2/2  no failure
+             1           2              2/2  fail a
+             2           2              2/2  fail b
+
+        Cut of a from round 30
+          skye: 4/4 frames, ends on the table of case 1
+          lewis: 3/4 frames, ends on the table of case 1
+
+        """,
+    }
+  })
+}
+
+test "a demand beyond capacity is refused as usual, whatever the parts" with scenarios {
+  map = """
+    source hub
+    rate 20
+    receiver skye
+    link north hub -> skye 10
+    link south hub -> skye 10
+    link west hub -> skye 5
+    fail north
+    """
+
+  with_tool(() => {
+    expect run_command("- --parts {each(1, 4, 256)}", input: map) == CommandResult {
+      exit_code: 1,
+      stderr: """
+        cablecut: refused: the links can't carry rate 20
+          skye, fail north: at most 15, through south (10), west (5)
+
+        """,
+    }
+  })
+}
+
+test "too few whole lanes exits with 3, and names the links without blaming capacity"
+    with scenarios {
+  with_tool(() => {
+    expect run_command("- --parts 2", input: uneven_text) == CommandResult {
+      exit_code: 3,
+      stderr: """
+        cablecut: no design found: the capacity is there, but too few whole lanes fit for 2 parts
+          skye, no failure: 1 lane, through a (7), b (4)
+          Another number of parts, or a lower rate, may help.
+
+        """,
+    }
+
+    expect run_command("- --parts 1", input: "{uneven_text}link c hub -> skye 10\nfail c").stderr
+      .contains(" for 1 part\n  skye, fail c: 0 lanes, through a (7), b (4)\n")
+  })
+}
+
+// Left to itself, the program serves this ring in halves.
+test "a stream isn't split further for a loop, if its parts are fixed" with scenarios {
+  map = """
+    source hub
+    rate 2
+    receiver a b c d
+    link to-a hub -> a 2
+    link to-c hub -> c 2
+    link ab a -> b 3
+    link bc b -> c 3
+    link cd c -> d 3
+    link da d -> a 3
+    fail to-a
+    fail to-c
+    """
+
+  with_tool(() => {
+    expect run_command("- --parts 1", input: map) == run_command("-", input: ring_text)
+    expect run_command("- --parts 1", input: map).exit_code == 3
+    expect run_command("- --parts 2", input: map) == run_command("-", input: map)
+  })
+}
+
+test "a number of parts that's out of range, or over the limit, exits with 2" with scenarios {
+  (options, message) = each(
+    ("--parts 0", "--parts must be 1 to 256"),
+    ("--parts 257", "--parts must be 1 to 256"),
+    ("--parts 257 --max-parts 300", "--parts must be 1 to 256"),
+    ("--parts 8 --max-parts 4", "--parts is more than --max-parts"),
+    ("--max-parts 7 --parts 8", "--parts is more than --max-parts"),
+  )
+
+  with_tool(() => {
+    for map in [uneven_text, "not a map"] {
+      expect run_command("- {options}", input: map)
+        == CommandResult { exit_code: 2, stderr: "cablecut: {message} (see --help)\n" }
+    }
+
+    expect run_command("- --parts 8 --max-parts 8", input: uneven_text).exit_code == 0
+  })
+}
+
 test "a reader that goes away ends the tool with 141" with scenarios {
   with_tool(() => {
     process = start_command("butterfly.map")

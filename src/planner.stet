@@ -1,5 +1,5 @@
 // Takes a network to an accepted design, or to the reason why there's none.
-import ./capacity { Bottleneck }
+import ./capacity { Bottleneck, LaneShortage }
 import ./check
 import ./design { Decoder, Design, Rule, Signal, Table, Term }
 import ./multipliers { Crowded, Solution }
@@ -15,9 +15,13 @@ pub data OverCapacity { bottlenecks: List<Bottleneck>, highest_rate: Amount? }
 // The links are so uneven, and so full, that the stream would have to go in too many parts.
 pub data TooFine { max_parts: PartLimit, highest_rate: Amount? }
 
+// The capacity is there, but not in whole lanes for the number of parts that was asked for.
+pub data TooFewLanes { parts: PartCount, shortages: List<LaneShortage> }
+
 // Only the first shows that no design exists. The others say where the search for one gave up.
 pub type Refusal =
   | over_capacity(OverCapacity)
+  | too_few_lanes(TooFewLanes)
   | too_wide(Case)  // This failure has too many links to try every part of it.
   | too_fine(TooFine)
   | looped(Loop)
@@ -26,6 +30,9 @@ pub type Refusal =
 // Tables and memory grow with the square of the number of parts, and time with its cube.
 pub type PartLimit = Int where 1 <= it < 1 << 32
 pub const default_max_parts: PartLimit = 256
+
+// A number of parts that may be asked for.
+pub type PartCount = Int where 1 <= it <= 256
 
 // Each retry lays a path for every part. This is the most that loops through one link may cost.
 const max_retried_paths = 100_000
@@ -39,7 +46,9 @@ pub fn plan(
   network: Network,
   max_parts: PartLimit = default_max_parts,
   listed_only: Bool = false,
+  fixed_parts: PartCount? = none,
 ) -> Design {
+  require fixed_parts is not some(count) or count <= max_parts
   claim before search(_, _, parts, _) { parts <= max_parts }
   claim before routing.route_all(_, parts, retries) { parts * retries <= max_retried_paths }
   claim if succeeds { promises.restores_every_stream(network, result) }
@@ -68,13 +77,23 @@ pub fn plan(
     fail Refusal.over_capacity(OverCapacity { bottlenecks, highest_rate })
   }
 
-  cases = if listed_only { copy network.cases } else { with_partial_failures(network.cases) }
-  parts = capacity.fewest_parts(network, max_parts) else {
-    highest_rate = capacity.highest_rate(network, max_parts)
-    fail Refusal.too_fine(TooFine { max_parts, highest_rate })
+  if fixed_parts is some(parts) {
+    shortages = capacity.lane_shortages(network, parts)
+    if not shortages.is_empty() { fail Refusal.too_few_lanes(TooFewLanes { parts, shortages }) }
   }
 
-  design = search_from(network, cases, parts, max_parts)
+  cases = if listed_only { copy network.cases } else { with_partial_failures(network.cases) }
+  design = if fixed_parts is some(parts) {
+    search(network, cases, parts, routing.usual_retries)
+  } else {
+    parts = capacity.fewest_parts(network, max_parts) else {
+      highest_rate = capacity.highest_rate(network, max_parts)
+      fail Refusal.too_fine(TooFine { max_parts, highest_rate })
+    }
+
+    search_from(network, cases, parts, max_parts)
+  }
+
   if not check.is_sound(network, design) { panic("the design that was found fails its check") }
   prove if not listed_only { promises.survives_partial_failures(network, design) } by {
     partial.cases_are_enough(network, design)

@@ -1,9 +1,9 @@
 // The text that the command prints.
 import unicode
-import ./capacity { Bottleneck }
+import ./capacity { Bottleneck, LaneShortage }
 import ./design { Decoder, Design, Term }
 import ./drill
-import ./network { Network, PilotSpacing }
+import ./network { LinkId, Network, PilotSpacing }
 import ./partial
 import ./pilots { Cut }
 import ./planner { Refusal }
@@ -178,6 +178,13 @@ pub fn refusal(network: Network, reason: Refusal) -> Text {
       if found.highest_rate is some(rate) { lines.push("Rate {rate} is the highest that fits.") }
       "refused: the links can't carry rate {network.rate}{pilots}\n  {lines.join("\n  ")}"
     }
+    :too_few_lanes(found) => {
+      parts = found.parts.with_noun("part", "parts")
+      lines = found.shortages.map(shortage => shortage_line(network, shortage))
+      "no design found: the capacity is there, but too few whole lanes fit for {parts}\n"
+        + "  {lines.join("\n  ")}\n"
+        + "  Another number of parts, or a lower rate, may help."
+    }
     :too_wide(case) => {
       "no design found: the capacity is there, but a failure has more than {partial.max_links} links\n"
         + "  {network.case_name(case)}\n"
@@ -206,12 +213,21 @@ pub fn refusal(network: Network, reason: Refusal) -> Text {
 }
 
 fn bottleneck_line(network: Network, bottleneck: Bottleneck) -> Text {
-  links = bottleneck.links.map(id => "{network.links[id].name} ({network.links[id].capacity})")
-  reason = if links.is_empty() {
+  reason = if bottleneck.links.is_empty() {
     "no path leads to it"
   } else {
-    "at most {bottleneck.capacity}, through {links.join(", ")}"
+    "at most {bottleneck.capacity}, through {with_capacities(network, bottleneck.links)}"
   }
 
   "{network.sites[bottleneck.receiver]}, {network.case_name(bottleneck.case)}: {reason}"
+}
+
+fn shortage_line(network: Network, shortage: LaneShortage) -> Text {
+  lanes = shortage.lanes.with_noun("lane", "lanes")
+  reason = "{lanes}, through {with_capacities(network, shortage.links)}"
+  "{network.sites[shortage.receiver]}, {network.case_name(shortage.case)}: {reason}"
+}
+
+fn with_capacities(network: Network, links: [LinkId]) -> Text {
+  links.map(id => "{network.links[id].name} ({network.links[id].capacity})").join(", ")
 }

@@ -48,3 +48,4 @@ expect_text err 'no such file or folder'
 
 expect_exit 0 --help
 expect_text out usage
+expect_text out 'exactly N parts (1 to 256)'
