@@ -133,7 +133,7 @@ test "the fewest parts are those that a plain search finds" (seed: u32, has_loop
   network = samples.within_capacity(samples.random_network_and_pilots(seed, has_loops))
   parts = fewest_parts(network, network.load(1, 1)) else panic("a lane can be one unit or less")
   for tried in 1..=parts {
-    fits = has_lanes(network, tried)
+    fits = samples.has_lanes(network, tried)
     expect fits == (tried == parts)
     expect (fewest_parts(network, tried) is not none) == fits
   }
@@ -163,11 +163,7 @@ test "the highest rate that's carried is the one that a plain search finds" (see
 }
 
 fn fits_in(network: Network, max_parts: Size) -> Bool {
-  List.filled_by(max_parts, fewer => max_parts - fewer).any(parts => has_lanes(network, parts))
-}
-
-fn has_lanes(network: Network, parts: Int) -> Bool {
-  network.receivers.all(receiver => {
-    network.cases.all(case => samples.plain_lanes(network, receiver, case, parts) >= parts)
-  })
+  List
+    .filled_by(max_parts, fewer => max_parts - fewer)
+    .any(parts => samples.has_lanes(network, parts))
 }

@@ -53,6 +53,8 @@ pub fn expect_tables_work(
   }
 }
 
+pub fn parts_of(output: Str) -> Int { read_tables(output).parts }
+
 // A cut as it's asked for on the command line.
 pub data Rehearsal { pilots: Int, sample: List<u8>, links: List<Text>, at: Int }
 

@@ -991,6 +991,48 @@ test "a number of parts that's out of range, or over the limit, exits with 2" wi
   })
 }
 
+test "a generated map goes in just the parts that are asked for, if it has the lanes" (seed: u32)
+    with scenarios {
+  var rng = random.new(seed)
+  drawn = samples.random_network_and_pilots(seed, false)
+  most = max(highest_rate(drawn), 1)
+  network = Network { ..drawn, rate: rng.between(most.ceil_div(2), most) }
+  map = Sketch.of(network).renamed(edit rng)
+  (parts, listed_only) = (rng.between(1, 6), rng.chance(0.3))
+  var others = if listed_only { " --listed-only" } else { "" }
+  if network.pilots is some(n) { others.add(" --pilots {n}") }
+
+  with_tool(() => {
+    text = map.write(edit rng)
+    answer = run_command("- --parts {parts}{others}", input: text)
+    if not samples.has_capacity(network) {
+      expect answer.exit_code == 1 and answer == run_command("-{others}", input: text)
+    } else if not samples.has_lanes(network, parts) {
+      expect answer.exit_code == 3 and answer.stdout == ""
+      expect answer.stderr.contains("the capacity is there, but too few whole lanes fit")
+    } else {
+      expect answer.exit_code == 0 and installer.parts_of(answer.stdout) == parts
+      installer.expect_tables_work(map, answer.stdout, edit rng, listed_only, network.pilots)
+    }
+  })
+}
+
+test "a cut in fixed parts goes as it does round by round, whenever it comes" with scenarios {
+  var rng = random.new(0)
+  map = Sketch.of(map_file.parse(twin_text))
+  var cut = installer.Rehearsal { pilots: 10, sample: rng.bytes(100), links: ["a"], at: 1 }
+  with_tool(() => {
+    write_file("feed", cut.sample)
+    command = "- --parts 3 --pilots 10 --sample feed"
+    output = run_command(command, input: twin_text).stdout
+    for at in 1..=installer.last_round(map, output, cut) {
+      cut.at = at
+      expect run_command("{command} --cut a --at {at}", input: twin_text).stdout
+        == "{output}\n{installer.rehearse(map, output, cut)}"
+    }
+  })
+}
+
 test "a reader that goes away ends the tool with 141" with scenarios {
   with_tool(() => {
     process = start_command("butterfly.map")

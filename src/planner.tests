@@ -123,13 +123,38 @@ test "a ring is split further when it's the pilots that leave part of a lane" {
   expect plan(Network { ..map_file.parse(text), pilots: 1 }) fails :looped(_)
 }
 
-test "a failure of too many links is refused before the parts are counted" {
+// The stream needs two parts, and one failure has 11 links.
+fn wide_failure() -> Network {
   names = List.filled_by(11, link => "s{link}")
   spares = names.map(name => "link {name} b -> c 1\n").join("")
-  network = map_file.parse(
+  map_file.parse(
     "source a\nrate 2\nreceiver b\nlink one a -> b 1\nlink two a -> b 1\n{spares}fail {names.join(" ")}"
   )
+}
 
+test "a failure of too many links is refused before the parts are counted" {
+  network = wide_failure()
   expect plan(network, max_parts: 1) fails :too_wide(_)
   expect plan(network, max_parts: 1, listed_only: true) fails :too_fine(_)
+}
+
+test "asking for the parts that would be chosen gives the same design" (
+  seed: u32,
+  has_loops: Bool,
+) {
+  network = samples.within_capacity(samples.random_network_and_pilots(seed, has_loops))
+  design = plan(network)
+  expect plan(network, fixed_parts: design.parts) == design
+}
+
+test "fixed parts are tried alone, though twice as many would get around the loop" {
+  network = samples.ring(8, 8, [10])
+  expect plan(network, fixed_parts: each(1, 2, 3)) fails :looped(_)
+  expect plan(network, fixed_parts: 5).parts == 5
+}
+
+test "too few lanes are refused before a failure of too many links" {
+  expect plan(wide_failure(), fixed_parts: 1) fails :too_few_lanes(_)
+  expect plan(wide_failure(), fixed_parts: 2) fails :too_wide(_)
+  expect plan(wide_failure(), listed_only: true, fixed_parts: 2) succeeds
 }

@@ -158,6 +158,12 @@ pub fn has_capacity(network: Network) -> Bool {
   })
 }
 
+pub fn has_lanes(network: Network, parts: Int) -> Bool {
+  network.receivers.all(receiver => {
+    network.cases.all(case => plain_lanes(network, receiver, case, parts) >= parts)
+  })
+}
+
 // Most random maps are short somewhere, so this drops the receivers and cases that are.
 pub fn within_capacity(network: Network) -> Network {
   receivers =
