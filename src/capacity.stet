@@ -21,6 +21,27 @@ pub spec fn is_real(network: Network, bottleneck: Bottleneck) -> Bool {
     }
 }
 
+// The map asks for this receiver and case, the links hold the whole lanes that it says, those are
+// fewer than the parts, and there's no way around them.
+pub spec fn is_real_shortage(network: Network, parts: Int, shortage: LaneShortage) -> Bool {
+  network.receivers.has(shortage.receiver)
+    and network.cases.has(shortage.case)
+    and shortage.lanes == shortage.links.sum(id => whole_lanes(network, parts, id))
+    and shortage.lanes < parts
+    and every path: [LinkId] {
+      if leads_to(network, shortage.case, path, shortage.receiver) {
+        any link in path { shortage.links.has(link) }
+      }
+    }
+}
+
+// A lane is the size of one part, with its share of any pilots.
+spec fn whole_lanes(network: Network, parts: Int, id: Int) -> Int {
+  link = network.links.get(id) else return 0
+  n = network.pilots else return link.capacity * parts / network.rate
+  link.capacity * parts * n / (network.rate * (n + 1))
+}
+
 // Whether these links all work in this case, and lead from the source to the site.
 spec fn leads_to(network: Network, case: Case, path: [LinkId], site: SiteId) -> Bool {
   id = path.last() else return site == network.source
@@ -69,6 +90,8 @@ pub fn highest_carried_rate(network: Network) -> Amount? {
 // Returns a shortage for each receiver and case that has too few whole lanes for this many parts.
 // As with bottlenecks, a receiver that's always short has only one case listed.
 pub fn lane_shortages(network: Network, parts: Size) -> List<LaneShortage> {
+  claim every shortage in result { is_real_shortage(network, parts, shortage) }
+
   var arriving = List.filled(network.sites.size, List<LinkId>())
   for id, link in network.links { arriving[link.to].push(id) }
 
@@ -184,12 +207,22 @@ fn shortage_at(
   case: Case,
   is_near: [Bool],
 ) -> LaneShortage? {
+  claim if result is some(shortage) { is_real_shortage(network, parts, shortage) }
+
   if not network.receivers.has(receiver) or not network.cases.has(case) { return none }
   if not is_near[network.source] or is_near[receiver] { return none }
   links = crossing_links(network, case, is_near)
   limits = network.lane_limits(parts)
   lanes = links.sum(id => Int(limits[id]))
   if lanes >= parts { return none }
+  prove every path: [LinkId] {
+    if leads_to(network, case, path, receiver) {
+      any link in path { links.has(link) }
+    }
+  } by {
+    path_crosses(network, case, is_near, path, receiver)
+  }
+
   LaneShortage { receiver, case, links, lanes }
 }
 

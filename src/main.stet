@@ -152,6 +152,9 @@ fn run(options: Options) {
 
   claim if succeeds { print returned _ }
 
+  // With --parts, the tables are for exactly that many.
+  claim before report.tables(_, design) { options.parts is none or options.parts == design.parts }
+
   // The last table reports on the sample that was read, pushed through that same design.
   claim before drill.run(design, sample, has_pilots) {
     planner.plan returned design

@@ -62,6 +62,15 @@ pub fn plan(
   claim (fails Refusal.over_capacity(_))
     == (any capacity.bottlenecks(given) returned found { given == network and found.size > 0 })
 
+  // Parts that are fixed are the only ones tried, and whole lanes are blamed only for those.
+  claim if succeeds and fixed_parts is some(count) { result.parts == count }
+  claim before search(_, _, parts, _) { fixed_parts is none or fixed_parts == parts }
+  claim if fails Refusal.too_few_lanes(found) {
+    fixed_parts == found.parts and found.shortages.size > 0 and every shortage in found.shortages {
+      capacity.is_real_shortage(network, found.parts, shortage)
+    }
+  }
+
   claim if succeeds { promises.stays_within_capacity(network, result) }
   claim if succeeds { promises.relays_use_what_arrives(network, result) }
   claim if succeeds { promises.receivers_use_what_arrives(network, result) }
@@ -119,6 +128,7 @@ fn search_from(
   max_parts: PartLimit,
 ) -> Design {
   claim never fails Refusal.over_capacity(_)
+  claim never fails Refusal.too_few_lanes(_)
   claim if succeeds { result.cases == cases }
 
   search(network, cases, fewest_parts, routing.usual_retries) catch first {
@@ -145,7 +155,8 @@ fn is_rounded_near(network: Network, found: Loop, parts: Size) -> Bool {
 
 fn search(network: Network, cases: [Case], parts: Size, max_retries: u16) -> Design {
   claim never fails Refusal.over_capacity(_)
-  claim if succeeds { result.cases == cases }
+  claim never fails Refusal.too_few_lanes(_)
+  claim if succeeds { result.cases == cases and result.parts == parts }
 
   retries = u16(min(max_retries, max_retried_paths / parts))
   routed = routing.route_all(network, parts, retries) catch found { fail Refusal.looped(found) }
