@@ -50,3 +50,4 @@ END
 
 expect_crowded 6435 --listed-only
 expect_crowded 22691
+expect_crowded 6435 --listed-only --parts 8

@@ -37,6 +37,11 @@ expect_exact 601 33
 echo "the same map gives the same design"
 "$PROGRAM" grid.map | cmp - out
 
+echo "it can also go in ten times as many parts"
+"$PROGRAM" grid.map --parts 30 > out
+grep -q 'parts x1 to x30\.' out
+expect_exact 601 33
+
 echo "one unit more is refused"
 grid 10 31 10 > over.map
 code=0

@@ -47,6 +47,17 @@ three_links 777 155 622 622 > asked.map
 expect_exit 0 asked.map --max-parts 777
 grep -q 'parts x1 to x777\.' out
 
+echo "links of 155 and 622 take any of three rates in the 256 parts that are asked for"
+for rate in 600 768 770; do
+  printf 'source a\nrate %s\nreceiver b\nlink one a -> b 155\nlink two a -> b 622\n' $rate > fixed.map
+  expect_exit 0 fixed.map --pilots 120 --parts 256
+  grep -q 'parts x1 to x256\.' out
+done
+
+echo "the last of those needs 181 parts, and with 180 the links are named"
+expect_exit 3 fixed.map --pilots 120 --parts 180
+grep -qxF '  b, no failure: 179 lanes, through one (155), two (622)' err
+
 # Prints a map for rate $2, of a one-way ring of $1 receivers with two ways in, which can each fail.
 # Each site is joined to the next by two links, of $3 and $4.
 ring() {
