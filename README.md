@@ -64,6 +64,17 @@ A partial failure is some, but not all, of the links of one `fail` line, such as
 
 The hops show the delay. A lane whose rule names no lane has one hop, and any other has one more than the most among the lanes in its rule. The number that's printed is the most among all the lanes. It can be far more than the number of sites: a one-way ring of 8, with a rate of 9,953 on links of 10,000, takes 2,052.
 
+## A fixed number of parts
+The program picks the number of parts itself, up to `--max-parts`. With `--parts N`, where N is from 1 to 256, the stream goes in exactly N, even if fewer would do. Each link has as many whole lanes as fit on it, and the loads, the hops, the frames and a rehearsed cut all follow from those. It works with all the other options, but can't be more than `--max-parts`.
+
+The stream is then never split further, even if a loop is in the way or the byte values run out. A demand beyond capacity is refused as usual, with exit 1. But links can also have the capacity, and still hold too few whole lanes. That's exit 3, and the links are named. Links of 7 and 4 take rate 10 in 8 parts, but in 2 they give:
+
+    cablecut: no design found: the capacity is there, but too few whole lanes fit for 2 parts
+      skye, no failure: 1 lane, through a (7), b (4)
+      Another number of parts, or a lower rate, may help.
+
+More parts don't always fit. On links of 155 and 622 with `--pilots 120`, rate 768 goes in 5 parts, but not in 6.
+
 ## Pilots
 Without pilots, a receiver has to be told its case, and it decodes wrongly until the alarm comes. With `--pilots N`, where N is from 1 to 1,000,000, it finds its own table.
 
@@ -87,17 +98,18 @@ Each line gives the frames that were kept, out of all, and the last frame's tabl
 |-|-|
 | 0 | The design was accepted. |
 | 1 | The demand is beyond capacity. Each receiver and failure that's short is listed, with the bottleneck links. |
-| 2 | The command line or the map has a mistake, a file can't be read, or the sample is empty. That includes `--cut` without `--pilots`, `--at` without `--cut`, a link of `--cut` that's unknown, repeated or empty, and a round after the closing pilots. |
+| 2 | The command line or the map has a mistake, a file can't be read, or the sample is empty. That includes a `--parts` that's out of range or more than `--max-parts`, `--cut` without `--pilots`, `--at` without `--cut`, a link of `--cut` that's unknown, repeated or empty, and a round after the closing pilots. |
 | 3 | The capacity is there, but no design was found. |
 | 4 | The output couldn't be written. |
 
-There are four reasons for a 3:
+There are five reasons for a 3:
+- **Too few whole lanes fit for `--parts`.** Each receiver and failure that's short is listed, with the links that hold it back.
 - **A `fail` line has more than 10 links.** Ten make 1,022 partial failures, and each further link doubles that. The message shows the first such line. `--listed-only` lifts the limit.
 - **The stream would need more than 256 parts.** That happens when the rate uses nearly all of unevenly sized links. Links of 155 and 622 need 777 parts for a rate of 777, and 5 for a rate of 775. The message gives the highest rate that's within the limit, if there is one. `--max-parts N` sets another limit, but the tables and the memory grow with the square of the number of parts, and the time with its cube.
-- **A mixture would feed into itself.** Maps may have loops. Routes are laid again to avoid this, and the stream goes in more parts if that frees a lane. But sometimes it can't be avoided, as in maps/one-way-ring.map, which is completely full. The message names the loop. A stream that's split further for this may circle the loop once for each part within a round, which adds delay. The search can also miss a way that exists, and may find it if the `receiver` or `fail` lines are in another order.
+- **A mixture would feed into itself.** Maps may have loops. Routes are laid again to avoid this, and without `--parts` the stream goes in more parts if that frees a lane. But sometimes it can't be avoided, as in maps/one-way-ring.map, which is completely full. The message names the loop. A stream that's split further for this may circle the loop once for each part within a round, which adds delay. The search can also miss a way that exists, and may find it if the `receiver` or `fail` lines are in another order.
 - **The 256 byte values ran out.** That takes more than 255 pairs of a receiver and a case on one lane, and in practice it has taken thousands. Partial failures count as cases here. Sixteen parallel links of which any eight may fail are enough. So was a mesh of 50 sites and 200 two-way cables, with 49 receivers and no capacity to spare.
 
-On four cores, a map of 100 sites, 33 receivers and 200 failures of two links takes about 0.1 s. Time and memory grow with the number of cases, so with 10 links in each failure it takes 30 s and 3 GB. Pushing 1 GB through the eight cases of maps/islands.map takes about 0.5 s. The sample is held in memory. Any two of 45 two-way cables (9,046 cases, 19 receivers) take about 0.5 s in two parts, with or without pilots. But on a nearly full map, pilots can call for more parts, and that one takes 5 s in eleven.
+On four cores, a map of 100 sites, 33 receivers and 200 failures of two links takes about 0.1 s. Time and memory grow with the number of cases, so with 10 links in each failure it takes 30 s and 3 GB. Pushing 1 GB through the eight cases of maps/islands.map takes about 0.5 s. The sample is held in memory. Any two of 45 two-way cables (9,046 cases, 19 receivers) take about 0.5 s in two parts, with or without pilots. But on a nearly full map, pilots can call for more parts, and that one takes 5 s in eleven. A large `--parts` is costly on a large map: the one of 100 sites takes 1.3 s in 30 parts, 33 s and 1.4 GB in 120, and over a minute and 5 GB in 255. maps/islands.map takes 0.03 s in 256.
 
 ## How it works
 Maximum flows find any bottleneck, and the fewest parts (src/capacity.stet). Each receiver gets separate paths for each listed case (paths), which are laid on shared lanes (wiring, routing). The same paths serve the partial failures (partial). Multipliers are chosen lane by lane, so that each receiver's mixtures stay independent in each case (multipliers). A separate check then accepts the design (check), and vector code pushes the sample through it (drill). Receivers choose their tables by the pilots (pilots), and a cut is followed through the stream's frames (frames, rehearsal).
@@ -108,6 +120,7 @@ It's **proved** that:
 - Tables are printed only from the design that was accepted for that map, so a refusal prints none. The last table reports on the sample that was read, pushed through that design, and that sample is never empty. Capacity is blamed exactly when bottlenecks were found (`run` in src/main.stet, and `plan` in src/planner.stet).
 - The number of hops that's worked out for a design is the length of its longest chain of lanes, where each is in the rule of the next (src/design.stet). That the printed number matches the printed rules is only tested.
 - With pilots, a receiver chooses the first of its tables that gives back the pilots on both sides of a frame, and none only if there's no such table. Whichever links are cut at one moment, that table decodes any bytes exactly, in every round between those pilots (src/pilots.stet).
+- With `--parts N`, no other number of parts is tried, and the design that's printed has exactly N (`run` and `plan`).
 - The search never tries more parts than the limit, and it's allowed fewer retries around a loop when there are many parts. No running time is proved.
 
 The search isn't proved. Its answer is **checked on every run**, and the program panics if a check fails. It's **proved** that what passes those checks has these properties (src/promises.stet, and `is_real` in src/capacity.stet):
@@ -116,6 +129,7 @@ The search isn't proved. Its answer is **checked on every run**, and the program
 - No link carries more than its capacity, pilots included.
 - If a cut is one of the cases, each receiver finds a table wherever the pilots on both sides are all before the cut, or all after it (src/pilots.stet). A rehearsal counts at most two dropped frames for it (src/rehearsal.stet).
 - A refusal for capacity names at least one bottleneck, for a receiver and a listed case of the map. Its links add up to less than the rate with any pilots, and every working path to that receiver goes through one of them.
+- A refusal for too few lanes does the same, with links whose whole lanes add up to fewer than the parts that were asked for (`is_real_shortage`). It's only given with `--parts`, and when no bottleneck was found.
 
 The proofs start at the map's bytes, and stop where a design or a refusal is turned into text. None of them says that any map is accepted. These are **only tested**:
 - That a well-formed map is read at all, and which mistakes are refused. Generated maps are written with awkward names, spacing and comments, and read back. Odd line breaks, and names that look the same, are tried too, since the proof only sees bytes and lines that end with LF.
@@ -125,6 +139,7 @@ The proofs start at the map's bytes, and stop where a design or a refusal is tur
 - The text of a refusal, and the exit codes. Bottlenecks are read back from the message on generated maps, and each reason for a 3 is reached from one map.
 - That the multiplication which the proofs use is that of GF(256) modulo 0x11d. Every pair of bytes is tried.
 - That a small map with the capacity and no loops is accepted, that every bottleneck is found, that the parts are the fewest, and that a rate which is offered, for too many parts or for too little capacity, is the highest. These are compared with brute force on small generated maps.
+- That with `--parts`, a small map without loops is accepted just when it has the whole lanes, that every shortage of lanes is found, and that no link is named needlessly. These are compared with brute force too. Asking for the parts that would be chosen has to give the same design.
 - That a map of two-way cables is accepted if it has the capacity, when each cable has the same capacity both ways and any one may be cut. This is tried on generated maps of up to 30 sites with nothing to spare, and on a few larger ones. It isn't guaranteed, since any reason for a 3 could still apply.
 - That a small one-way ring is only refused if it has to be, by brute force, and that a plain ring with room to spare is accepted.
 - Reading the sample, and the vector code that pushes it, which is compared with a plain version.
