@@ -115,31 +115,41 @@ On four cores, a map of 100 sites, 33 receivers and 200 failures of two links ta
 Maximum flows find any bottleneck, and the fewest parts (src/capacity.stet). Each receiver gets separate paths for each listed case (paths), which are laid on shared lanes (wiring, routing). The same paths serve the partial failures (partial). Multipliers are chosen lane by lane, so that each receiver's mixtures stay independent in each case (multipliers). A separate check then accepts the design (check), and vector code pushes the sample through it (drill). Receivers choose their tables by the pilots (pilots), and a cut is followed through the stream's frames (frames, rehearsal).
 
 ## What's proved, and what's tested
-It's **proved** that:
-- A map that's read has every link, capacity, receiver and failure in its text, in their order, with its source and rate, and nothing else. No statement is skipped, and case 0 has no failure (src/wording.stet).
-- Tables are printed only from the design that was accepted for that map, so a refusal prints none. The last table reports on the sample that was read, pushed through that design, and that sample is never empty. Capacity is blamed exactly when bottlenecks were found (`run` in src/main.stet, and `plan` in src/planner.stet).
-- The number of hops that's worked out for a design is the length of its longest chain of lanes, where each is in the rule of the next (src/design.stet). That the printed number matches the printed rules is only tested.
-- With pilots, a receiver chooses the first of its tables that gives back the pilots on both sides of a frame, and none only if there's no such table. Whichever links are cut at one moment, that table decodes any bytes exactly, in every round between those pilots (src/pilots.stet).
-- With `--parts N`, no other number of parts is tried, and the design that's printed has exactly N (`run` and `plan`).
-- The search never tries more parts than the limit, and it's allowed fewer retries around a loop when there are many parts. No running time is proved.
+The search for a design isn't proved, and no proof says that a map will be accepted, or how soon. The search's answer is **checked on every run**, and the program panics if a check fails.
 
-The search isn't proved. Its answer is **checked on every run**, and the program panics if a check fails. It's **proved** that what passes those checks has these properties (src/promises.stet, and `is_real` in src/capacity.stet):
-- Every receiver decodes every possible stream exactly, with no failure and in each listed one, from a single set of relay rules. Without `--listed-only`, there's also a case for whichever links of one listed failure are down, and the same holds for it (src/partial.stet).
-- A relay or a receiver uses only what has reached it in that round.
+It's **proved** that a design which passes has these properties (src/promises.stet, src/partial.stet):
+- With its table for the case, every receiver decodes any stream exactly, with no failure and in each listed one. Without `--listed-only`, it does so in each partial failure too.
+- The relays have one set of rules for all cases. A relay or a receiver uses only what has reached it in that round.
 - No link carries more than its capacity, pilots included.
-- If a cut is one of the cases, each receiver finds a table wherever the pilots on both sides are all before the cut, or all after it (src/pilots.stet). A rehearsal counts at most two dropped frames for it (src/rehearsal.stet).
-- A refusal for capacity names at least one bottleneck, for a receiver and a listed case of the map. Its links add up to less than the rate with any pilots, and every working path to that receiver goes through one of them.
-- A refusal for too few lanes does the same, with links whose whole lanes add up to fewer than the parts that were asked for (`is_real_shortage`). It's only given with `--parts`, and when no bottleneck was found.
 
-The proofs start at the map's bytes, and stop where a design or a refusal is turned into text. None of them says that any map is accepted. These are **only tested**:
-- That a well-formed map is read at all, and which mistakes are refused. Generated maps are written with awkward names, spacing and comments, and read back. Odd line breaks, and names that look the same, are tried too, since the proof only sees bytes and lines that end with LF.
-- The text of the tables. A separate reader follows the printed tables on generated maps, checks the loads, counts the hops, cuts the links that the last table names for each case, and sends bytes through.
-- Where the frames fall, reading `--cut` and `--at`, and the lines that report a cut. A rehearsal takes the frames well before the cut together, and those after it too. The separate reader plays each receiver round by round instead, on generated maps, and has to print the same lines. That the frames which are kept give back the sample is also checked on every run.
-- The order of the partial failures, that none is repeated or spans two lines, and the limit of 10 links. The order is compared with a plain search on generated maps.
-- The text of a refusal, and the exit codes. Bottlenecks are read back from the message on generated maps, and each reason for a 3 is reached from one map.
+It's **proved** that a refusal which passes has these (src/capacity.stet):
+- A refusal for capacity names at least one receiver and case of your map. For each, every working path to the receiver goes through one of the links that are named, and those add up to less than the rate, pilots included.
+- A refusal for too few lanes does the same, with links that hold fewer whole lanes than `--parts` asks for.
+
+It's **proved** that, with pilots (src/pilots.stet, src/rehearsal.stet):
+- A receiver chooses its first table that gives back the pilots on both sides of a frame. It drops the frame only if there's no such table.
+- Whichever links are cut at one moment, the chosen table decodes that frame exactly.
+- If the cut is one of the cases, a frame is kept whenever it and its pilots are all before the cut, or all after it. A rehearsal then counts at most two dropped frames for each receiver.
+
+It's also **proved** that (src/wording.stet, src/main.stet, src/planner.stet, src/design.stet):
+- A map that's read has just what its text says: the source, the rate, and every link, capacity, receiver and failure, in order.
+- Tables are printed only from the design that was accepted for your map, so a refusal prints none. The sample is pushed through that same design, and is never empty.
+- You're refused for capacity just when a bottleneck was found.
+- With `--parts N`, the design has exactly N parts, and no other number is tried. No search uses more than `--max-parts`.
+- The number of hops is the length of the design's longest chain of lanes, where each is in the rule of the next.
+
+All of this assumes that a failed link delivers zeros, never noise, and that links fail between rounds. The proofs don't cover reading the options, or turning a design or a refusal into text.
+
+These are **only tested**:
+- That "the capacity is there" is true when an exit 3 says so, since finding every bottleneck isn't proved. Nor is finding every shortage of lanes, or naming no link needlessly. These are compared with brute force on small generated maps.
+- That the parts which the program picks are the fewest, and that a rate which is offered is the highest. These are compared with brute force too.
+- That a small map without loops is accepted just when it has the capacity, or with `--parts` the whole lanes. Asking for the parts that would be picked has to give the same design.
+- That a map of two-way cables is accepted if it has the capacity, when each cable has the same capacity both ways and any one may be cut. This is tried without `--parts`, on generated maps of up to 30 sites with nothing to spare, and on a few larger ones. It isn't guaranteed, since any reason for a 3 could still apply.
+- That a small one-way ring is only refused if it has to be, by brute force. A few plain rings with room to spare are accepted too, but that room has to hold a whole lane, so `--parts` or `--max-parts` can rule it out.
+- That a well-formed map is read at all, and which mistakes are refused. Generated maps are written with awkward names, spacing and comments, and read back. Odd line breaks, and names that look the same, are tried too.
+- The text of the tables. A separate reader follows the printed tables on generated maps, checks the loads, counts the hops, cuts each case's links, and sends bytes through.
+- Where the frames fall, and the lines that report a cut. The separate reader plays each receiver round by round, and has to print the same lines. That the kept frames give back the sample is also checked on every run.
+- The order of the partial failures, that none is repeated or spans two lines, and the limit of 10 links.
+- Reading the options, the text of a refusal, and the exit codes. Bottlenecks are read back from the message on generated maps, and each reason for a 3 is reached from one map.
 - That the multiplication which the proofs use is that of GF(256) modulo 0x11d. Every pair of bytes is tried.
-- That a small map with the capacity and no loops is accepted, that every bottleneck is found, that the parts are the fewest, and that a rate which is offered, for too many parts or for too little capacity, is the highest. These are compared with brute force on small generated maps.
-- That with `--parts`, a small map without loops is accepted just when it has the whole lanes, that every shortage of lanes is found, and that no link is named needlessly. These are compared with brute force too. Asking for the parts that would be chosen has to give the same design.
-- That a map of two-way cables is accepted if it has the capacity, when each cable has the same capacity both ways and any one may be cut. This is tried on generated maps of up to 30 sites with nothing to spare, and on a few larger ones. It isn't guaranteed, since any reason for a 3 could still apply.
-- That a small one-way ring is only refused if it has to be, by brute force, and that a plain ring with room to spare is accepted.
-- Reading the sample, and the vector code that pushes it, which is compared with a plain version.
+- Reading the sample, and pushing it through each case for the last table. The vector code is compared with a plain version.
