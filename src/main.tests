@@ -2,7 +2,7 @@
 import random
 import server/scenarios { CommandResult, run_command, start_command, write_file }
 import ./installer
-import ./samples { butterfly_text, islands_text, ring_text }
+import ./samples { butterfly_text, hub_text, islands_text, ring_lines, ring_text }
 import ./sketch { Sketch }
 
 // The links x and y lead on from the receiver, so no design needs them.
@@ -353,6 +353,28 @@ test "a loop that can't be avoided exits with 3, and names its links" with scena
 
         """,
     }
+  })
+}
+
+// The refusal that names the whole of a ring from `ring_lines`.
+fn ring_refusal(name: Str, sites: Int) -> CommandResult {
+  CommandResult {
+    exit_code: 3,
+    stderr: """
+      cablecut: no design found: the capacity is there, but a mixture would feed into itself
+        around the loop {List.filled_by(sites, site => "{name}-{site}").join(" -> ")}
+        More capacity on those links, or fewer failures, may remove the loop.
+
+      """,
+  }
+}
+
+test "of two rings, the full one is named, whichever is written first" with scenarios {
+  (roomy, full) = (ring_lines("n", 4, 15), ring_lines("s", 4, 10))
+  with_tool(() => {
+    expect run_command("-", input: hub_text([roomy, full])) == ring_refusal("s", 4)
+    expect run_command("-", input: hub_text([full, roomy])) == ring_refusal("s", 4)
+    expect run_command("-", input: hub_text([roomy, ring_lines("s", 4, 11)])).exit_code == 0
   })
 }
 
