@@ -123,6 +123,44 @@ test "a ring is split further when it's the pilots that leave part of a lane" {
   expect plan(Network { ..map_file.parse(text), pilots: 1 }) fails :looped(_)
 }
 
+// A ring that's full or has room. Some have a narrow way around their first link.
+fn random_ring_lines(name: Str, edit rng: random.Rng) -> Text {
+  var text = samples.ring_lines(name, rng.between(4, 5), rng.choice([10, 10, 11, 13, 15]) else 10)
+  if rng.chance(0.5) {
+    text.add("link {name}-out {name}0 -> {name}-rock 10\n")
+    text.add("link {name}-back {name}-rock -> {name}1 {rng.between(1, 4)}\n")
+  }
+
+  text
+}
+
+test "of several rings, the one that's named is refused on its own too" (seed: u32) {
+  var rng = random.new(seed), rings = Map<Text, Text>()
+  for ring in 0..rng.between(2, 3) { rings["r{ring}"] = random_ring_lines("r{ring}", edit rng) }
+
+  network = map_file.parse(samples.hub_text(rings.values()))
+  _ = plan(network, max_parts: 16) catch refusal {
+    :looped(found) = refusal else panic("only a loop is in the way")
+    names = Set.of(found.links.map(link => "{network.links[link].name.cut('-').0}")).keys()
+    [name] = names else panic("no loop spans two rings")
+    expect plan(map_file.parse(samples.hub_text([rings[name]])), max_parts: 16) fails :looped(_)
+    return
+  }
+}
+
+// The ring needs two parts, and in those the byte values run out on the link from the reef.
+test "a loop that more parts got round isn't named when something else is in the way" {
+  names = List.filled_by(9, link => "c{link}")
+  var reef = "receiver skye\nlink last reef -> skye 1000\n"
+  for name in names {
+    reef.add("link {name} hub -> reef 1000\n")
+    reef.add("fail {names.filter(other => other != name).join(" ")}\n")
+  }
+
+  network = map_file.parse(samples.hub_text([samples.ring_lines("n", 4, 15), reef]))
+  expect plan(network) fails :crowded(_)
+}
+
 // The stream needs two parts, and one failure has 11 links.
 fn wide_failure() -> Network {
   names = List.filled_by(11, link => "s{link}")
