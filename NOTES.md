@@ -16,6 +16,7 @@
 10. If that cut is one of the cases, no receiver drops more than two frames.
 11. With `--parts N`, an accepted design has exactly N parts.
 12. Without `--parts`, that option changes no answer.
+13. I'm never shown a loop that the program got round by using more parts.
 
 ## Other rules
 - Without `--pilots`, a receiver learns its case from the cable alarms, so no capacity is reserved for telling it.
@@ -35,7 +36,7 @@
 - With pilots, even rate 1 can need two parts. If `--max-parts 1` then leaves no rate to offer, that line is left out.
 - If a receiver is short of capacity with nothing failed, only that case is listed for it. A partial failure is never listed. The same goes for one that's short of whole lanes.
 - A refusal for capacity is the same with `--parts` as without. It leaves out a receiver that's only short of whole lanes, and the rate that it offers with pilots needn't fit in that many parts.
-- Without `--parts`, the stream goes in the fewest parts for which whole lanes are enough. If no design is found for those, twice as many are tried, within the limit. The doubling then goes on, with only 30 retries each time, as long as a loop is in the way and whole lanes leave some capacity unused on a link out of its sites.
+- Without `--parts`, the stream goes in the fewest parts for which whole lanes are enough. If no design is found for those, twice as many are tried, within the limit. The doubling then goes on, with only 30 retries each time, as long as a loop is in the way and whole lanes leave some capacity unused on a link out of its sites. A refusal gives the reason for the last try, unless the byte values ran out in the first.
 - The search around loops gives up once it has met more than 10,000 through any one link, or 100,000 divided by the number of parts if that's less. The loop that's named is one lap of the one that it met most often there.
 - A link's load is rounded up to a whole unit. A link that the design doesn't need isn't in the tables.
 - The same map always gives the same design. Without `--sample`, the sample is the same 64 KiB of random bytes.

@@ -106,7 +106,7 @@ There are five reasons for a 3:
 - **Too few whole lanes fit for `--parts`.** Each receiver and failure that's short is listed, with the links that hold it back.
 - **A `fail` line has more than 10 links.** Ten make 1,022 partial failures, and each further link doubles that. The message shows the first such line. `--listed-only` lifts the limit.
 - **The stream would need more than 256 parts.** That happens when the rate uses nearly all of unevenly sized links. Links of 155 and 622 need 777 parts for a rate of 777, and 5 for a rate of 775. The message gives the highest rate that's within the limit, if there is one. `--max-parts N` sets another limit, but the tables and the memory grow with the square of the number of parts, and the time with its cube.
-- **A mixture would feed into itself.** Maps may have loops. Routes are laid again to avoid this, and without `--parts` the stream goes in more parts if that frees a lane. But sometimes it can't be avoided, as in maps/one-way-ring.map, which is completely full. The message names the loop. A stream that's split further for this may circle the loop once for each part within a round, which adds delay. The search can also miss a way that exists, and may find it if the `receiver` or `fail` lines are in another order.
+- **A mixture would feed into itself.** Maps may have loops. Routes are laid again to avoid this, and without `--parts` the stream goes in more parts if that frees a lane. But sometimes it can't be avoided, as in maps/one-way-ring.map, which is completely full. The message names the loop where the search gave up, and there may be others. It never names one that more parts got round. A stream that's split further for this may circle the loop once for each part within a round, which adds delay. The search can also miss a way that exists, and may find it if the `receiver` or `fail` lines are in another order.
 - **The 256 byte values ran out.** That takes more than 255 pairs of a receiver and a case on one lane, and in practice it has taken thousands. Partial failures count as cases here. Sixteen parallel links of which any eight may fail are enough. So was a mesh of 50 sites and 200 two-way cables, with 49 receivers and no capacity to spare.
 
 On four cores, a map of 100 sites, 33 receivers and 200 failures of two links takes about 0.1 s. Time and memory grow with the number of cases, so with 10 links in each failure it takes 30 s and 3 GB. Pushing 1 GB through the eight cases of maps/islands.map takes about 0.5 s. The sample is held in memory. Any two of 45 two-way cables (9,046 cases, 19 receivers) take about 0.5 s in two parts, with or without pilots. But on a nearly full map, pilots can call for more parts, and that one takes 5 s in eleven. A large `--parts` is costly on a large map: the one of 100 sites takes 1.3 s in 30 parts, 33 s and 1.4 GB in 120, and over a minute and 5 GB in 255. maps/islands.map takes 0.03 s in 256.

@@ -120,7 +120,7 @@ fn with_partial_failures(listed: [Case]) -> List<Case> {
 }
 
 // Lanes of half the size waste less of each link, and give the search more to choose from. If
-// they all fail, the first reason is the simplest one to show.
+// they all fail, a loop gives way to the next reason, since smaller lanes may have got round it.
 fn search_from(
   network: Network,
   cases: [Case],
@@ -132,9 +132,10 @@ fn search_from(
   claim if succeeds { result.cases == cases }
 
   search(network, cases, fewest_parts, routing.usual_retries) catch first {
-    var parts = 2 * fewest_parts, retries = routing.usual_retries
+    var reason = first, parts = 2 * fewest_parts, retries = routing.usual_retries
     while parts <= max_parts {
       return search(network, cases, parts, retries) catch refusal {
+        if reason is :looped(_) { reason = refusal }
         if refusal is not :looped(found) or not is_rounded_near(network, found, parts) { break }
         parts *= 2
         retries = spare_lane_retries
@@ -142,7 +143,7 @@ fn search_from(
       }
     }
 
-    fail first
+    fail reason
   }
 }
 
