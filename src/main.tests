@@ -667,6 +667,26 @@ test "a mistake in a cut exits with 2, before any refusal" with scenarios {
   })
 }
 
+test "an option that's given twice exits with 2, even with the same value" with scenarios {
+  (options, name) = each(
+    ("--pilots 10 --cut a --cut b", "--cut"),
+    ("--pilots 10 --cut=a --at 2 --cut a", "--cut"),
+    ("--pilots 10 --cut a --at 1 --at 2", "--at"),
+    ("--pilots 10 --pilots 20", "--pilots"),
+    ("--parts 2 --parts 2", "--parts"),
+    ("--max-parts 256 --max-parts=256", "--max-parts"),
+    ("--sample islands.map --sample butterfly.map", "--sample"),
+    ("--listed-only --listed-only", "--listed-only"),
+  )
+
+  with_tool(() => {
+    for map in [twin_text, "not a map"] {
+      expect run_command("- {options}", input: map)
+        == CommandResult { exit_code: 2, stderr: "cablecut: {name} was given twice (see --help)\n" }
+    }
+  })
+}
+
 test "a round after the closing pilots exits with 2, once there's a design" with scenarios {
   with_tool(() => {
     write_file("feed", fox)
