@@ -667,6 +667,20 @@ test "a mistake in a cut exits with 2, before any refusal" with scenarios {
   })
 }
 
+test "no option that --help lists can be given twice" with scenarios {
+  with_tool(() => {
+    lines = run_command("--help").stdout.lines().map(line => "{line.trim()}")
+    usages = lines.filter(line => line.starts_with("--")).map(line => "{line.cut_text("  ").0}")
+    expect usages.has("--cut LINKS") and usages.has("--listed-only")
+    for usage in usages {
+      (name, value) = usage.cut(' ')
+      once = if value is none { "{name}" } else { "{name} 1" }
+      expect run_command("{once} islands.map {once}")
+        == CommandResult { exit_code: 2, stderr: "cablecut: {name} was given twice (see --help)\n" }
+    }
+  })
+}
+
 test "an option that's given twice exits with 2, even with the same value" with scenarios {
   (options, name) = each(
     ("--pilots 10 --cut a --cut b", "--cut"),
