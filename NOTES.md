@@ -17,6 +17,7 @@
 11. With `--parts N`, an accepted design has exactly N parts.
 12. Without `--parts`, that option changes no answer.
 13. I'm never shown a loop that the program got round by using more parts.
+14. No option that I give is silently dropped.
 
 ## Other rules
 - Without `--pilots`, a receiver learns its case from the cable alarms, so no capacity is reserved for telling it.

@@ -98,7 +98,7 @@ Each line gives the frames that were kept, out of all, and the last frame's tabl
 |-|-|
 | 0 | The design was accepted. |
 | 1 | The demand is beyond capacity. Each receiver and failure that's short is listed, with the bottleneck links. |
-| 2 | The command line or the map has a mistake, a file can't be read, or the sample is empty. That includes a `--parts` that's out of range or more than `--max-parts`, `--cut` without `--pilots`, `--at` without `--cut`, a link of `--cut` that's unknown, repeated or empty, and a round after the closing pilots. |
+| 2 | The command line or the map has a mistake, a file can't be read, or the sample is empty. That includes any option that's given twice, even with the same value, a `--parts` that's out of range or more than `--max-parts`, `--cut` without `--pilots`, `--at` without `--cut`, a link of `--cut` that's unknown, repeated or empty, and a round after the closing pilots. |
 | 3 | The capacity is there, but no design was found. |
 | 4 | The output couldn't be written. |
 

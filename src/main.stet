@@ -210,8 +210,30 @@ fn run(options: Options) {
   print("{tables}\n{report.drill_table(network, design, sample.size, outcomes)}{ending}")
 }
 
+fn read_options() -> Options {
+  options = cli.read<Options>("cablecut", reject_repeats: true)
+  if flag_uses("--listed-only") > 1 {
+    fail cli.invalid("cablecut", "--listed-only was given twice")
+  }
+
+  options
+}
+
+// `reject_repeats` lets a flag through, and a List of its uses would have --help say that it can be
+// repeated. The links of --cut, and a file after --, may be spelled like the flag.
+fn flag_uses(flag: Str) -> Int {
+  var count = 0, is_links = false
+  for word in Env.args() {
+    if word == "--" and not is_links { break }
+    if word == flag and not is_links { count += 1 }
+    is_links = word == "--cut" and not is_links
+  }
+
+  count
+}
+
 fn main() -> u8 {
-  options = cli.read<Options>("cablecut") catch e { return cli.report(e) }
+  options = read_options() catch e { return cli.report(e) }
   run(options) catch stop {
     io.print_error("cablecut: {stop.message}")
     return stop.outcome.exit_code

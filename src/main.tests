@@ -701,6 +701,16 @@ test "an option that's given twice exits with 2, even with the same value" with 
   })
 }
 
+test "a link or a file that's spelled like an option isn't a second use of it" with scenarios {
+  name = each("--listed-only", "--cut", "--")
+  with_tool(() => {
+    write_file("--listed-only", twin_text.replace("link c", "link {name}"))
+    command = "--pilots 10 --cut {name} --listed-only"
+    expect run_command("{command} -- --listed-only").stdout.contains("Cut of {name} from")
+    expect run_command("{command} --listed-only -- --listed-only").exit_code == 2
+  })
+}
+
 test "a round after the closing pilots exits with 2, once there's a design" with scenarios {
   with_tool(() => {
     write_file("feed", fox)
