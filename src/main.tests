@@ -997,6 +997,62 @@ test "a demand beyond capacity is refused as usual, whatever the parts" with sce
   })
 }
 
+const trunk_text =
+  "source hub\nrate 800\nreceiver skye\nlink a hub -> skye 155\nlink b hub -> skye 622\n"
+
+test "the rate that's offered fits in the parts that are asked for" with scenarios {
+  with_tool(() => {
+    command = "- --pilots 120 --parts 4"
+    expect run_command(command, input: trunk_text) == CommandResult {
+      exit_code: 1,
+      stderr: """
+        cablecut: refused: the links can't carry rate 800 with its pilots
+          skye, no failure: at most 777, through a (155), b (622)
+          Rate 616 is the highest that fits in 4 parts.
+
+        """,
+    }
+
+    expect run_command(command, input: trunk_text.replace("800", "616")).exit_code == 0
+    expect run_command(command, input: trunk_text.replace("800", "617")).exit_code == 3
+  })
+}
+
+test "the rate that's offered for one part fits every case" with scenarios {
+  map = """
+    source hub
+    rate 30
+    receiver skye lewis
+    link a hub -> skye 12
+    link b hub -> skye 9
+    link c hub -> skye 9
+    link d skye -> lewis 40
+    fail a
+    fail b
+    """
+
+  with_tool(() => {
+    refused = run_command("- --pilots 10 --parts 1", input: map)
+    expect refused.exit_code == 1
+    expect refused.stderr.ends_with("\n  Rate 8 is the highest that fits in 1 part.\n")
+  })
+}
+
+test "no rate is offered if none fits in the parts that are asked for" with scenarios {
+  map = trunk_text.replace("155", "1").replace("622", "1")
+  with_tool(() => {
+    expect run_command("- --pilots 5", input: map).stderr.contains("Rate 1 is the highest")
+    expect run_command("- --pilots 5 --parts 1", input: map) == CommandResult {
+      exit_code: 1,
+      stderr: """
+        cablecut: refused: the links can't carry rate 800 with its pilots
+          skye, no failure: at most 2, through a (1), b (1)
+
+        """,
+    }
+  })
+}
+
 test "too few whole lanes exits with 3, and names the links without blaming capacity"
     with scenarios {
   with_tool(() => {
