@@ -1139,6 +1139,27 @@ test "a generated map goes in just the parts that are asked for, if it has the l
   })
 }
 
+// The rate that a refusal offers, whatever its reason.
+fn offered_rate(refusal: Str) -> Int? {
+  line = try refusal.lines().first_where(line => line.starts_with("  Rate "))
+  (try line.words().get(1)).to_int()
+}
+
+test "a rate that's offered isn't refused for capacity or lanes, with the same options" (seed: u32)
+    with scenarios {
+  var rng = random.new(seed)
+  network = samples.random_network(seed, false)
+  map = Sketch { ..Sketch.of(network), rate: max(highest_rate(network), 1) + rng.below(3) }
+  pilots = each("", " --pilots {samples.random_spacing(edit rng)}")
+  parts = each("", " --parts {rng.between(1, 6)}", " --max-parts {rng.between(1, 3)}")
+  with_tool(() => {
+    command = "-{pilots}{parts}"
+    rate = offered_rate(run_command(command, input: map.write(edit rng)).stderr) else return
+    again = run_command(command, input: Sketch { ..map, rate }.write(edit rng))
+    expect again.exit_code == 0 or again.stderr.contains("the stream would need more than")
+  })
+}
+
 test "a cut in fixed parts goes as it does round by round, whenever it comes" with scenarios {
   var rng = random.new(0)
   map = Sketch.of(map_file.parse(twin_text))
