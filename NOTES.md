@@ -1,8 +1,5 @@
 # Notes
 
-## Open questions
-- **Should too few whole lanes be exit 1, even when the capacity is there?** Links of 7 and 4 can carry rate 10, but with `--parts 2` they hold only one lane of 5. The ticket for `--parts` asks for the usual refusal. But that one, and its exit code, say that the links can't carry the rate, which breaks rule 5. So on just those maps it's exit 3, with a message that says that the capacity is there and names the links that hold too few lanes. To make it exit 1, rule 5 and that code's meaning would have to change.
-
 ## Rules that must always hold
 1. If my design is accepted, every receiver gets the exact stream back, with no failure and in every failure that I listed. Unless I give `--listed-only`, it does so whichever links of one listed failure are down.
 2. A relay has one set of rules for all cases, and they use only what has reached that relay in the same round.
@@ -18,6 +15,7 @@
 12. Without `--parts`, that option changes no answer.
 13. I'm never shown a loop that the program got round by using more parts.
 14. No option that I give is silently dropped.
+15. If I ask again at the rate that I was offered, with the same options, I'm not refused for capacity or for too few whole lanes.
 
 ## Other rules
 - Without `--pilots`, a receiver learns its case from the cable alarms, so no capacity is reserved for telling it.
@@ -36,7 +34,7 @@
 - A mistake in the options themselves comes first, then one in the map, then a link of `--cut` that's empty, unknown or repeated, then a sample that's empty or can't be read, then a refusal for capacity, then too few whole lanes for `--parts`, then a failure of more than 10 links, then the other reasons for exit 3, and last a round of `--at` that's after the closing pilots.
 - With pilots, even rate 1 can need two parts. If `--max-parts 1` then leaves no rate to offer, that line is left out.
 - If a receiver is short of capacity with nothing failed, only that case is listed for it. A partial failure is never listed. The same goes for one that's short of whole lanes.
-- A refusal for capacity is the same with `--parts` as without. It leaves out a receiver that's only short of whole lanes, and the rate that it offers with pilots needn't fit in that many parts.
+- A refusal for capacity is the same with `--parts` as without, apart from the rate that it offers. It leaves out a receiver that's only short of whole lanes.
 - Without `--parts`, the stream goes in the fewest parts for which whole lanes are enough. If no design is found for those, twice as many are tried, within the limit. The doubling then goes on, with only 30 retries each time, as long as a loop is in the way and whole lanes leave some capacity unused on a link out of its sites. A refusal gives the reason for the last try, unless the byte values ran out in the first.
 - The search around loops gives up once it has met more than 10,000 through any one link, or 100,000 divided by the number of parts if that's less. The loop that's named is one lap of the one that it met most often there.
 - A link's load is rounded up to a whole unit. A link that the design doesn't need isn't in the tables.

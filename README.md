@@ -84,7 +84,7 @@ A receiver holds a frame until the next pilots have arrived. It uses its first p
 
 Whichever links are cut at one moment, listed or not, every frame that a receiver keeps is exact. If the cut is one of the cases, no receiver drops more than two frames. **Two changes within one frame can go unnoticed,** such as a link that drops and returns. The pilots on both sides may then look right, and the frame is kept with wrong bytes.
 
-`rate` is the feed alone, so the links have to carry exactly rate × (N + 1) / N. That decides the parts, the lanes and the loads. A refusal for capacity ends with the highest rate that fits, if there is one. The map above is full, so with `--pilots 10` it's offered rate 18.
+`rate` is the feed alone, so the links have to carry exactly rate × (N + 1) / N. That decides the parts, the lanes and the loads. A refusal for capacity ends with the highest rate that fits, if there is one. The map above is full, so with `--pilots 10` it's offered rate 18. With `--parts`, the offer is the highest rate at which whole lanes are enough for that many, as in "Rate 616 is the highest that fits in 4 parts."
 
 `--cut a,b` rehearses a cut of any links. They deliver zeros from round `--at R` on, which is 1 by default. Rounds count from 1, pilots included. The design doesn't change, and the sample is pushed through once more, with no receiver told. At rate 18, `--pilots 10 --cut north --at 2000` ends the output with:
 
@@ -142,7 +142,7 @@ All of this assumes that a failed link delivers zeros, never noise, and that lin
 
 These are **only tested**:
 - That "the capacity is there" is true when an exit 3 says so, since finding every bottleneck isn't proved. Nor is finding every shortage of lanes, or naming no link needlessly. These are compared with brute force on small generated maps.
-- That the parts which the program picks are the fewest, and that a rate which is offered is the highest. These are compared with brute force too.
+- That the parts which the program picks are the fewest, and that a rate which is offered is the highest. These are compared with brute force too. An offered rate is also asked for again with the same options, and mustn't be refused for capacity or lanes.
 - That a small map without loops is accepted just when it has the capacity, or with `--parts` the whole lanes. Asking for the parts that would be picked has to give the same design.
 - That a map of two-way cables is accepted if it has the capacity, when each cable has the same capacity both ways and any one may be cut. This is tried without `--parts`, on generated maps of up to 30 sites with nothing to spare, and on a few larger ones. It isn't guaranteed, since any reason for a 3 could still apply.
 - That a small one-way ring is only refused if it has to be, by brute force. A few plain rings with room to spare are accepted too, but that room has to hold a whole lane, so `--parts` or `--max-parts` can rule it out.

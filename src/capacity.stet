@@ -139,14 +139,23 @@ pub fn fewest_parts(network: Network, max_parts: Size) -> Size? {
 // own rate, and need more parts for it. A lower rate never needs more. With pilots, even rate 1 can
 // need two parts, so there may be no such rate.
 pub fn highest_rate(network: Network, max_parts: Size) -> Amount? {
+  highest_lower_rate(network, slower => fewest_parts(slower, max_parts) is not none)
+}
+
+// The highest rate at which whole lanes are enough for exactly this many parts. They have to be too
+// few at the network's own rate. Lanes that are enough never add up to more than the capacity.
+pub fn highest_rate_in(network: Network, parts: Size) -> Amount? {
+  highest_lower_rate(network, slower => {
+    shortfalls(slower, slower.useful_lanes(parts), parts).is_empty()
+  })
+}
+
+// The highest rate below the network's own that passes the test, which every lower one has to pass.
+fn highest_lower_rate(network: Network, passes: fn(Network) -> Bool) -> Amount? {
   var fits = 0, too_high = network.rate, slower = copy network
   while too_high - fits > 1 {
     slower.rate = (fits + too_high) / 2
-    if fewest_parts(slower, max_parts) is none {
-      too_high = slower.rate
-    } else {
-      fits = slower.rate
-    }
+    if passes(slower) { fits = slower.rate } else { too_high = slower.rate }
   }
 
   Amount.of(fits)

@@ -162,6 +162,18 @@ test "the highest rate that's carried is the one that a plain search finds" (see
   expect offered <= network.rate
 }
 
+test "the highest rate in fixed parts is the one that a plain search finds" (seed: u32) {
+  network = samples.random_network_and_pilots(seed, true)
+  parts = each(1, 2, 3, 7, 256)
+  if samples.has_lanes(network, parts) { return }
+  expect (highest_rate_in(network, parts) else 0) == samples.highest_rate_in(network, parts)
+}
+
+test "the highest rate in fixed parts is found among the largest amounts" {
+  map = map_file.parse("source a\nrate 4294967295\nreceiver b\nlink one a -> b 4294967295")
+  expect highest_rate_in(Network { ..map, pilots: 1_000_000 }, 256) == 4_294_963_000
+}
+
 fn fits_in(network: Network, max_parts: Size) -> Bool {
   List
     .filled_by(max_parts, fewer => max_parts - fewer)

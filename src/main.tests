@@ -1128,7 +1128,14 @@ test "a generated map goes in just the parts that are asked for, if it has the l
     text = map.write(edit rng)
     answer = run_command("- --parts {parts}{others}", input: text)
     if not samples.has_capacity(network) {
-      expect answer.exit_code == 1 and answer == run_command("-{others}", input: text)
+      usual = run_command("-{others}", input: text)
+      var lines = usual.stderr.lines().filter(line => not line.starts_with("  Rate ")).join("\n")
+      rate = samples.highest_rate_in(network, parts)
+      if network.pilots is not none and rate > 0 {
+        lines.add("\n  Rate {rate} is the highest that fits in {parts.with_noun("part", "parts")}.")
+      }
+
+      expect answer == CommandResult { exit_code: 1, stderr: "{lines}\n" }
     } else if not samples.has_lanes(network, parts) {
       expect answer.exit_code == 3 and answer.stdout == ""
       expect answer.stderr.contains("the capacity is there, but too few whole lanes fit")

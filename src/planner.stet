@@ -9,8 +9,9 @@ import ./promises
 import ./routing { Loop }
 import ./wiring { LaneId }
 
-// A rate is offered only with pilots, since it can otherwise be read off a bottleneck.
-pub data OverCapacity { bottlenecks: List<Bottleneck>, highest_rate: Amount? }
+// A rate is offered only with pilots, since it can otherwise be read off a bottleneck. If the
+// parts are fixed, it's the highest that fits in those.
+pub data OverCapacity { bottlenecks: List<Bottleneck>, highest_rate: Amount?, parts: PartCount? }
 
 // The links are so uneven, and so full, that the stream would have to go in too many parts.
 pub data TooFine { max_parts: PartLimit, highest_rate: Amount? }
@@ -79,11 +80,13 @@ pub fn plan(
   if not bottlenecks.is_empty() {
     highest_rate = if network.pilots is none {
       none
+    } else if fixed_parts is some(parts) {
+      capacity.highest_rate_in(network, parts)
     } else {
       capacity.highest_carried_rate(network)
     }
 
-    fail Refusal.over_capacity(OverCapacity { bottlenecks, highest_rate })
+    fail Refusal.over_capacity(OverCapacity { bottlenecks, highest_rate, parts: fixed_parts })
   }
 
   if fixed_parts is some(parts) {

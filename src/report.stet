@@ -175,7 +175,11 @@ pub fn refusal(network: Network, reason: Refusal) -> Text {
     :over_capacity(found) => {
       pilots = if network.pilots is none { "" } else { " with its pilots" }
       var lines = found.bottlenecks.map(bottleneck => bottleneck_line(network, bottleneck))
-      if found.highest_rate is some(rate) { lines.push("Rate {rate} is the highest that fits.") }
+      if found.highest_rate is some(rate) {
+        parts = found.parts.map(count => " in {count.with_noun("part", "parts")}")
+        lines.push("Rate {rate} is the highest that fits{parts else ""}.")
+      }
+
       "refused: the links can't carry rate {network.rate}{pilots}\n  {lines.join("\n  ")}"
     }
     :too_few_lanes(found) => {
