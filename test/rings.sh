@@ -32,3 +32,11 @@ echo "60 sites and a link that leads nowhere, whatever the limit on the parts"
 expect_lap 60 10
 expect_lap 60 10 --max-parts 10000
 expect_lap 60 10 --max-parts 4294967295
+
+echo "30 sites in 256 parts"
+ring 30 10 10 > ring.map
+expect_lap 30 10 --parts 256
+
+echo "30 sites on links that need 255 parts"
+ring 30 255 127 128 > ring.map
+expect_lap 30 127
