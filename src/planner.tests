@@ -1,5 +1,6 @@
 import random
 import ./map_file
+import ./network { Link }
 import ./samples { terms }
 
 test "a map without loops is accepted exactly when it has the capacity" (seed: u32) {
@@ -146,6 +147,38 @@ test "of several rings, the one that's named is refused on its own too" (seed: u
     expect plan(map_file.parse(samples.hub_text([rings[name]])), max_parts: 16) fails :looped(_)
     return
   }
+}
+
+// Links that are no help to a ring. Some lead nowhere, come from nowhere, or only lead back.
+fn with_unused_links(take network: Network, edit rng: random.Rng) -> Network {
+  (rock, reef) = (network.sites.size, network.sites.size + 1)
+  network.sites.append(["rock", "reef"])
+  site = rng.choice(network.receivers) else panic("a ring has receivers")
+  ends = [(site, rock), (rock, site), (rock, reef), (reef, rock), (site, network.source)]
+  for (from, to) in rng.sample(ends, rng.between(0, ends.size)) {
+    capacity = rng.between(1, 2 * network.rate)
+    network.links.push(Link { name: "unused{from}-{to}", from, to, capacity })
+  }
+
+  network
+}
+
+// A search of such a ring would take far longer than a test is allowed.
+test "a full ring is refused promptly, whatever its size, parts and unused links" (seed: u32) {
+  var rng = random.new(seed)
+  (sites, rate) = (rng.between(4, 60), rng.between(2, 256))
+  share = rng.between(1, rate - 1)
+  capacities: List<Int> = if rng.chance(0.5) { [rate] } else { [share, rate - share] }
+  network = with_unused_links(samples.ring(sites, rate, capacities), edit rng)
+  max_parts = each(256, 10_000, 4_294_967_295)
+  fixed_parts: PartCount? = if rng.chance(0.3) { 256 / rate * rate } else { none }
+  _ = plan(network, max_parts, fixed_parts: fixed_parts) catch refusal {
+    :looped(found) = refusal else panic("only a loop is in the way")
+    expect found.links.map(link => network.links[link].from) == network.receivers
+    return
+  }
+
+  panic("a full ring has no design")
 }
 
 // The ring needs two parts, and in those the byte values run out on the link from the reef.
