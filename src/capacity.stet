@@ -162,9 +162,7 @@ fn highest_lower_rate(network: Network, passes: fn(Network) -> Bool) -> Amount? 
 }
 
 fn shortfalls(network: Network, capacities: [u32], demand: Int) -> List<Shortfall> {
-  ends = network.links.map(link => (Int(link.from), Int(link.to)))
-  flows = graph.Network.from_edges(network.sites.size, ends) else panic("links join known sites")
-
+  flows = network.flows()
   var found = List<Shortfall>()
   for receiver in network.receivers {
     intact = flows.max_flow(network.source, receiver, capacities)

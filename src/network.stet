@@ -1,4 +1,5 @@
 // The problem to solve: a map of one-way links, a stream to deliver, and the failures to survive.
+import graph
 
 // A rate or a capacity, in whichever unit the map uses.
 pub type Amount = Int where 1 <= it < 1 << 32
@@ -46,10 +47,20 @@ pub fn Network.case_name(self, case: Case) -> Text {
   "fail {case.failed.map(link => @links[link].name).join(" ")}"
 }
 
-// How many lanes fit on each link, if the stream is split into this many parts.
-pub fn Network.lane_limits(self, parts: Size) -> List<Size> {
+// The sites and links as a graph, with the same numbers.
+pub fn Network.flows(self) -> graph.Network {
+  ends = @links.map(link => (Int(link.from), Int(link.to)))
+  graph.Network.from_edges(@sites.size, ends) else panic("links join known sites")
+}
+
+// How many lanes fit on a link, if the stream is split into this many parts.
+pub fn Network.lanes_on(self, link: Link, parts: Size) -> i128 {
   demand = @demand()
-  @links.map(link => Size(i128(link.capacity) * parts * demand.denominator / demand.numerator))
+  i128(link.capacity) * parts * demand.denominator / demand.numerator
+}
+
+pub fn Network.lane_limits(self, parts: Size) -> List<Size> {
+  @links.map(link => Size(@lanes_on(link, parts)))
 }
 
 // Whether whole lanes leave some of the link's capacity unused.

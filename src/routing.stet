@@ -112,7 +112,7 @@ fn Routing.loop_of(self, cycle: Cycle) -> Loop {
   Loop(cycle.lanes.map(lane => @wiring.lanes[lane].link))
 }
 
-fn Loop.new(links: [LinkId]) -> Loop {
+pub fn Loop.new(links: [LinkId]) -> Loop {
   start = links.find_min_by(link => link) else panic("a loop has links")
   Loop { links: links[start..] + links[..start] }
 }

@@ -1,5 +1,6 @@
 import random
 import ./capacity
+import ./deadlock
 import ./map_file
 import ./samples
 import ./wiring { LaneId }
@@ -101,6 +102,7 @@ test "a small ring is refused only if no wiring exists" (seed: u32) {
   network = random_ring(seed)
   if has_sending_order(network, [0, 1]) {
     expect_routed(network, route_all(network, 1, max_retries: 100))
+    expect deadlock.find(network, each(1, 2, 256)) is none
   } else {
     expect route_all(network, 1, max_retries: 100) fails Loop { .. }
   }
