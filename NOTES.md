@@ -35,8 +35,9 @@
 - With pilots, even rate 1 can need two parts. If `--max-parts 1` then leaves no rate to offer, that line is left out.
 - If a receiver is short of capacity with nothing failed, only that case is listed for it. A partial failure is never listed. The same goes for one that's short of whole lanes.
 - A refusal for capacity is the same with `--parts` as without, apart from the rate that it offers. It leaves out a receiver that's only short of whole lanes.
-- Without `--parts`, the stream goes in the fewest parts for which whole lanes are enough. If no design is found for those, twice as many are tried, within the limit. The doubling then goes on, with only 30 retries each time, as long as a loop is in the way and whole lanes leave some capacity unused on a link out of its sites. A refusal gives the reason for the last try, unless the byte values ran out in the first.
-- The search around loops gives up once it has met more than 10,000 through any one link, or 100,000 divided by the number of parts if that's less. The loop that's named is one lap of the one that it met most often there.
+- Without `--parts`, the stream goes in the fewest parts for which whole lanes are enough. If no design is found for those, twice as many are tried, within the limit. The doubling then goes on, with only 30 retries each time, as long as a loop is in the way and whole lanes leave some capacity unused on a link out of its sites, even one that leads nowhere. A refusal gives the reason for the last try, unless the byte values ran out in the first.
+- A loop is refused with no search if its links are seen to wait for each other, because a receiver needs every lane of each. That's judged in the parts of `--parts`, or else in the most that doubling could reach within the limit. Of parallel links, one is named.
+- Otherwise the search around loops gives up once it has met more than 10,000 through any one link, or 100,000 divided by the number of parts if that's less. The loop that's named is one lap of the one that it met most often there.
 - A link's load is rounded up to a whole unit. A link that the design doesn't need isn't in the tables.
 - The same map always gives the same design. Without `--sample`, the sample is the same 64 KiB of random bytes.
 - A refusal goes to standard error, and nothing goes to standard output.

@@ -106,13 +106,13 @@ There are five reasons for a 3:
 - **Too few whole lanes fit for `--parts`.** Each receiver and failure that's short is listed, with the links that hold it back.
 - **A `fail` line has more than 10 links.** Ten make 1,022 partial failures, and each further link doubles that. The message shows the first such line. `--listed-only` lifts the limit.
 - **The stream would need more than 256 parts.** That happens when the rate uses nearly all of unevenly sized links. Links of 155 and 622 need 777 parts for a rate of 777, and 5 for a rate of 775. The message gives the highest rate that's within the limit, if there is one. `--max-parts N` sets another limit, but the tables and the memory grow with the square of the number of parts, and the time with its cube.
-- **A mixture would feed into itself.** Maps may have loops. Routes are laid again to avoid this, and without `--parts` the stream goes in more parts if that frees a lane. But sometimes it can't be avoided, as in maps/one-way-ring.map, which is completely full. The message names the loop where the search gave up, and there may be others. It never names one that more parts got round. A stream that's split further for this may circle the loop once for each part within a round, which adds delay. The search can also miss a way that exists, and may find it if the `receiver` or `fail` lines are in another order.
+- **A mixture would feed into itself.** Maps may have loops. Routes are laid again to avoid this, and without `--parts` the stream goes in more parts if that frees a lane. But sometimes it can't be avoided, as in maps/one-way-ring.map, which is completely full. A ring like that is refused at once, in any number of parts. Where a loop is less plain, the search has to run out of tries, which can take minutes on a long ring in many parts. The message names the loop where the search gave up, and there may be others. It never names one that more parts got round. A stream that's split further for this may circle the loop once for each part within a round, which adds delay. The search can also miss a way that exists, and may find it if the `receiver` or `fail` lines are in another order.
 - **The 256 byte values ran out.** That takes more than 255 pairs of a receiver and a case on one lane, and in practice it has taken thousands. Partial failures count as cases here. Sixteen parallel links of which any eight may fail are enough. So was a mesh of 50 sites and 200 two-way cables, with 49 receivers and no capacity to spare.
 
 On four cores, a map of 100 sites, 33 receivers and 200 failures of two links takes about 0.1 s. Time and memory grow with the number of cases, so with 10 links in each failure it takes 30 s and 3 GB. Pushing 1 GB through the eight cases of maps/islands.map takes about 0.5 s. The sample is held in memory. Any two of 45 two-way cables (9,046 cases, 19 receivers) take about 0.5 s in two parts, with or without pilots. But on a nearly full map, pilots can call for more parts, and that one takes 5 s in eleven. A large `--parts` is costly on a large map: the one of 100 sites takes 1.3 s in 30 parts, 33 s and 1.4 GB in 120, and over a minute and 5 GB in 255. maps/islands.map takes 0.03 s in 256.
 
 ## How it works
-Maximum flows find any bottleneck, and the fewest parts (src/capacity.stet). Each receiver gets separate paths for each listed case (paths), which are laid on shared lanes (wiring, routing). The same paths serve the partial failures (partial). Multipliers are chosen lane by lane, so that each receiver's mixtures stay independent in each case (multipliers). A separate check then accepts the design (check), and vector code pushes the sample through it (drill). Receivers choose their tables by the pilots (pilots), and a cut is followed through the stream's frames (frames, rehearsal).
+Maximum flows find any bottleneck, and the fewest parts (src/capacity.stet). Each receiver gets separate paths for each listed case (paths), which are laid on shared lanes (wiring, routing). The same paths serve the partial failures (partial). A loop whose full links would all wait for each other is refused before any are laid (deadlock). Multipliers are chosen lane by lane, so that each receiver's mixtures stay independent in each case (multipliers). A separate check then accepts the design (check), and vector code pushes the sample through it (drill). Receivers choose their tables by the pilots (pilots), and a cut is followed through the stream's frames (frames, rehearsal).
 
 ## What's proved, and what's tested
 The search for a design isn't proved, and no proof says that a map will be accepted, or how soon. The search's answer is **checked on every run**, and the program panics if a check fails.
@@ -146,6 +146,7 @@ These are **only tested**:
 - That a small map without loops is accepted just when it has the capacity, or with `--parts` the whole lanes. Asking for the parts that would be picked has to give the same design.
 - That a map of two-way cables is accepted if it has the capacity, when each cable has the same capacity both ways and any one may be cut. This is tried without `--parts`, on generated maps of up to 30 sites with nothing to spare, and on a few larger ones. It isn't guaranteed, since any reason for a 3 could still apply.
 - That a small one-way ring is only refused if it has to be, by brute force. A few plain rings with room to spare are accepted too, but that room has to hold a whole lane, so `--parts` or `--max-parts` can rule it out.
+- That a loop which is refused at once really can't be avoided. That's compared with the search on generated rings, and with brute force on small ones. Generated full rings of up to 60 sites have to be refused promptly, and of several rings, the one that's named has to be refused on its own too.
 - That a well-formed map is read at all, and which mistakes are refused. Generated maps are written with awkward names, spacing and comments, and read back. Odd line breaks, and names that look the same, are tried too.
 - The text of the tables. A separate reader follows the printed tables on generated maps, checks the loads, counts the hops, cuts each case's links, and sends bytes through.
 - Where the frames fall, and the lines that report a cut. The separate reader plays each receiver round by round, and has to print the same lines. That the kept frames give back the sample is also checked on every run.

@@ -378,6 +378,92 @@ test "of two rings, the full one is named, whichever is written first" with scen
   })
 }
 
+const dead_end = "link spur s0 -> rock 7\n"
+
+test "a full ring is named, with a link that leads nowhere or in many parts" with scenarios {
+  with_tool(() => {
+    with_spur = hub_text([ring_lines("s", 60, 10), dead_end])
+    expect run_command(each("-", "- --max-parts 10000"), input: with_spur) == ring_refusal("s", 60)
+    expect run_command("- --parts 256", input: hub_text([ring_lines("s", 30, 10)]))
+      == ring_refusal("s", 30)
+  })
+}
+
+test "a ring with room is served in halves, with a link that leads nowhere" with scenarios {
+  with_tool(() => {
+    expect run_command("-", input: hub_text([ring_lines("s", 4, 15), dead_end])) == CommandResult {
+      exit_code: 0,
+      stdout: """
+        Rate 10 from hub to 4 receivers, with 2 listed failures.
+        The stream goes in equal parts x1 to x2. LINK.N is a lane of a link, the size of one part.
+        Multipliers are hex bytes in GF(256) modulo 0x11d, + is XOR, and a failed link gives 0.
+        A round takes at most 10 hops.
+
+        Relay rules, the same in every case
+          relay   load  lane      sends
+          hub    10/10  s-near.1  = x1
+                        s-near.2  = x2
+                 10/10  s-far.1   = x1
+                        s-far.2   = x2
+          s2     15/15  s-2.1     = s-far.1
+                        s-2.2     = s-far.2 + s-1.1
+                        s-2.3     = s-1.2
+          s3     10/15  s-3.1     = s-2.1
+                        s-3.2     = s-2.2
+          s0     10/15  s-0.1     = s-near.1 + 02*s-3.1
+                        s-0.2     = s-near.2 + 02*s-3.2
+          s1     10/15  s-1.1     = s-0.1
+                        s-1.2     = s-0.2
+
+        Decoding at s0
+          cases 0, 2
+            x1 = s-near.1
+            x2 = s-near.2
+          case 1
+            x1 = s-3.1
+            x2 = 02*s-3.1 + s-3.2
+
+        Decoding at s1
+          case 0
+            x1 = f4*s-0.1
+            x2 = f5*s-0.1 + f4*s-0.2
+          case 1
+            x1 = 8e*s-0.1
+            x2 = s-0.1 + 8e*s-0.2
+          case 2
+            x1 = s-0.1
+            x2 = 02*s-0.1 + s-0.2
+
+        Decoding at s2
+          cases 0-1
+            x1 = s-far.1
+            x2 = s-far.2
+          case 2
+            x1 = s-1.1
+            x2 = 02*s-1.1 + s-1.2
+
+        Decoding at s3
+          case 0
+            x1 = s-2.1
+            x2 = 03*s-2.1 + s-2.2
+          case 1
+            x1 = s-2.1
+            x2 = 02*s-2.1 + s-2.2
+          case 2
+            x1 = s-2.2
+            x2 = 02*s-2.2 + s-2.3
+
+        Sample of 65,536 bytes, pushed through each case
+          case  dark lanes  receivers exact  failure
+             0           0              4/4  no failure
+             1           2              4/4  fail s-near
+             2           2              4/4  fail s-far
+
+        """,
+    }
+  })
+}
+
 test "a stream that needs too many parts exits with 3, and a rate is offered" with scenarios {
   with_tool(() => {
     map = "source a\nrate 21\nreceiver b\nlink one a -> b 10\nlink two a -> b 11"

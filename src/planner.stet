@@ -1,6 +1,7 @@
 // Takes a network to an accepted design, or to the reason why there's none.
 import ./capacity { Bottleneck, LaneShortage }
 import ./check
+import ./deadlock
 import ./design { Decoder, Design, Rule, Signal, Table, Term }
 import ./multipliers { Crowded, Solution }
 import ./network { Amount, Case, Network }
@@ -96,6 +97,7 @@ pub fn plan(
 
   cases = if listed_only { copy network.cases } else { with_partial_failures(network.cases) }
   design = if fixed_parts is some(parts) {
+    refuse_deadlock(network, parts)
     search(network, cases, parts, routing.usual_retries)
   } else {
     parts = capacity.fewest_parts(network, max_parts) else {
@@ -103,6 +105,7 @@ pub fn plan(
       fail Refusal.too_fine(TooFine { max_parts, highest_rate })
     }
 
+    refuse_deadlock(network, most_parts(parts, max_parts))
     search_from(network, cases, parts, max_parts)
   }
 
@@ -120,6 +123,18 @@ fn with_partial_failures(listed: [Case]) -> List<Case> {
   }
 
   partial.add_to(listed)
+}
+
+// A search would meet such a loop again and again, until its retries ran out.
+fn refuse_deadlock(network: Network, parts: Size) {
+  if deadlock.find(network, parts) is some(found) { fail Refusal.looped(found) }
+}
+
+// As far as `search_from` could double the parts. A deadlock there rules out all of its tries.
+fn most_parts(fewest_parts: Size, max_parts: PartLimit) -> Size {
+  var parts = fewest_parts
+  while 2 * parts <= max_parts { parts *= 2 }
+  parts
 }
 
 // Lanes of half the size waste less of each link, and give the search more to choose from. If
