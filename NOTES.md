@@ -1,5 +1,8 @@
 # Notes
 
+## Open questions
+- **May a few maps that are accepted today be refused, so that every refusal for a loop is quick?** A full ring is refused at once. But with a chord, or ways in of uneven sizes, a design may exist, so the search still runs. In 240 parts it takes 3 to 7 s to give up on a ring of about 7 sites, and longer on a larger one. Fewer retries would cut that, and so would ignoring links that lead nowhere, but some maps are only accepted because of them. So both stay.
+
 ## Rules that must always hold
 1. If my design is accepted, every receiver gets the exact stream back, with no failure and in every failure that I listed. Unless I give `--listed-only`, it does so whichever links of one listed failure are down.
 2. A relay has one set of rules for all cases, and they use only what has reached that relay in the same round.
