@@ -1,6 +1,7 @@
 // These tests run the real main on a simulated machine.
 import random
 import server/scenarios { CommandResult, run_command, start_command, write_file }
+import ./command/expected { heading }
 import ./installer
 import ./samples { butterfly_text, hub_text, islands_text, ring_lines, ring_text }
 import ./sketch { Sketch }
@@ -111,12 +112,11 @@ test "partial failures follow the listed ones, unless they're left out" with sce
     fail x
     """
 
-  listed = """
-    Rate 10 from hub to 1 receiver, with 3 listed failures.
-    The stream goes in one part, x1. LINK.N is a lane of a link, the size of one part.
-    Multipliers are hex bytes in GF(256) modulo 0x11d, + is XOR, and a failed link gives 0.
-    A round takes at most 2 hops.
-
+  listed = heading(
+    "Rate 10 from hub to 1 receiver, with 3 listed failures.",
+    parts: 1,
+    hops: "2 hops",
+  ) + """
     Relay rules, the same in every case
       relay   load  lane    sends
       hub    10/10  out.1   = x1
@@ -156,12 +156,11 @@ test "one partial failure, one hop and one byte are each in the singular" with s
     expect run_command("- --sample one.bin", input: "{spur_text}fail x y\nfail y")
       == CommandResult {
         exit_code: 0,
-        stdout: """
-          Rate 10 from hub to 1 receiver, with 2 listed failures and 1 partial failure.
-          The stream goes in one part, x1. LINK.N is a lane of a link, the size of one part.
-          Multipliers are hex bytes in GF(256) modulo 0x11d, + is XOR, and a failed link gives 0.
-          A round takes at most 1 hop.
-
+        stdout: heading(
+          "Rate 10 from hub to 1 receiver, with 2 listed failures and 1 partial failure.",
+          parts: 1,
+          hops: "1 hop",
+        ) + """
           Relay rules, the same in every case
             relay   load  lane  sends
             hub    10/10  a.1   = x1
@@ -214,12 +213,11 @@ test "the limit on a failure's links is lifted with the partial failures" with s
     expect run_command("- --listed-only", input: wide_map("fail {ten_links} s11"))
       == CommandResult {
         exit_code: 0,
-        stdout: """
-          Rate 10 from hub to 1 receiver, with 1 listed failure.
-          The stream goes in one part, x1. LINK.N is a lane of a link, the size of one part.
-          Multipliers are hex bytes in GF(256) modulo 0x11d, + is XOR, and a failed link gives 0.
-          A round takes at most 1 hop.
-
+        stdout: heading(
+          "Rate 10 from hub to 1 receiver, with 1 listed failure.",
+          parts: 1,
+          hops: "1 hop",
+        ) + """
           Relay rules, the same in every case
             relay   load  lane  sends
             hub    10/10  a.1   = x1
@@ -393,12 +391,11 @@ test "a ring with room is served in halves, with a link that leads nowhere" with
   with_tool(() => {
     expect run_command("-", input: hub_text([ring_lines("s", 4, 15), dead_end])) == CommandResult {
       exit_code: 0,
-      stdout: """
-        Rate 10 from hub to 4 receivers, with 2 listed failures.
-        The stream goes in equal parts x1 to x2. LINK.N is a lane of a link, the size of one part.
-        Multipliers are hex bytes in GF(256) modulo 0x11d, + is XOR, and a failed link gives 0.
-        A round takes at most 10 hops.
-
+      stdout: heading(
+        "Rate 10 from hub to 4 receivers, with 2 listed failures.",
+        parts: 2,
+        hops: "10 hops",
+      ) + """
         Relay rules, the same in every case
           relay   load  lane      sends
           hub    10/10  s-near.1  = x1
@@ -487,14 +484,12 @@ test "pilots add two lines, and their share of each load" with scenarios {
   with_tool(() => {
     expect run_command("- --pilots 1000", input: map) == CommandResult {
       exit_code: 0,
-      stdout: """
-        Rate 1000 from hub to 1 receiver, with 0 listed failures.
-        The stream goes in one part, x1. LINK.N is a lane of a link, the size of one part.
-        Multipliers are hex bytes in GF(256) modulo 0x11d, + is XOR, and a failed link gives 0.
-        A round takes at most 2 hops.
-        A frame is 1 pilot round and 1,000 feed rounds. Pilot K has 01 as xK, and 00 elsewhere.
-        A receiver uses its first table that gives back the pilots on both sides of a frame.
-
+      stdout: heading(
+        "Rate 1000 from hub to 1 receiver, with 0 listed failures.",
+        parts: 1,
+        hops: "2 hops",
+        frame: "1 pilot round and 1,000 feed rounds",
+      ) + """
         Relay rules, the same in every case
           relay       load  lane  sends
           hub    1001/1001  a.1   = x1
@@ -613,14 +608,12 @@ const twin_text = """
 const fox = "The quick brown fox jumps over it.\n"
 
 test "a rehearsed cut ends the output, and changes nothing before it" with scenarios {
-  tables = """
-    Rate 10 from hub to 2 receivers, with 2 listed failures.
-    The stream goes in one part, x1. LINK.N is a lane of a link, the size of one part.
-    Multipliers are hex bytes in GF(256) modulo 0x11d, + is XOR, and a failed link gives 0.
-    A round takes at most 2 hops.
-    A frame is 1 pilot round and 10 feed rounds. Pilot K has 01 as xK, and 00 elsewhere.
-    A receiver uses its first table that gives back the pilots on both sides of a frame.
-
+  tables = heading(
+    "Rate 10 from hub to 2 receivers, with 2 listed failures.",
+    parts: 1,
+    hops: "2 hops",
+    frame: "1 pilot round and 10 feed rounds",
+  ) + """
     Relay rules, the same in every case
       relay   load  lane  sends
       hub    11/12  a.1   = x1
@@ -683,14 +676,12 @@ test "a cut may fall between two pilots" with scenarios {
     write_file("feed", fox.repeat(3))
     expect run_command("- --pilots 9 --sample feed --cut a --at 22", input: map) == CommandResult {
       exit_code: 0,
-      stdout: """
-        Rate 18 from hub to 1 receiver, with 0 listed failures.
-        The stream goes in equal parts x1 to x2. LINK.N is a lane of a link, the size of one part.
-        Multipliers are hex bytes in GF(256) modulo 0x11d, + is XOR, and a failed link gives 0.
-        A round takes at most 1 hop.
-        A frame is 2 pilot rounds and 18 feed rounds. Pilot K has 01 as xK, and 00 elsewhere.
-        A receiver uses its first table that gives back the pilots on both sides of a frame.
-
+      stdout: heading(
+        "Rate 18 from hub to 1 receiver, with 0 listed failures.",
+        parts: 2,
+        hops: "1 hop",
+        frame: "2 pilot rounds and 18 feed rounds",
+      ) + """
         Relay rules, the same in every case
           relay   load  lane  sends
           hub    10/10  a.1   = x1
@@ -874,12 +865,11 @@ test "the stream goes in the parts that are asked for, though fewer would do" wi
   with_tool(() => {
     expect run_command("- --parts 4", input: map) == CommandResult {
       exit_code: 0,
-      stdout: """
-        Rate 10 from hub to 1 receiver, with 0 listed failures.
-        The stream goes in equal parts x1 to x4. LINK.N is a lane of a link, the size of one part.
-        Multipliers are hex bytes in GF(256) modulo 0x11d, + is XOR, and a failed link gives 0.
-        A round takes at most 2 hops.
-
+      stdout: heading(
+        "Rate 10 from hub to 1 receiver, with 0 listed failures.",
+        parts: 4,
+        hops: "2 hops",
+      ) + """
         Relay rules, the same in every case
           relay   load  lane  sends
           hub    10/10  a.1   = x1
@@ -911,12 +901,11 @@ test "each link has as many whole lanes as fit on it" with scenarios {
   with_tool(() => {
     expect run_command("- --parts 8", input: uneven_text) == CommandResult {
       exit_code: 0,
-      stdout: """
-        Rate 10 from hub to 1 receiver, with 0 listed failures.
-        The stream goes in equal parts x1 to x8. LINK.N is a lane of a link, the size of one part.
-        Multipliers are hex bytes in GF(256) modulo 0x11d, + is XOR, and a failed link gives 0.
-        A round takes at most 1 hop.
-
+      stdout: heading(
+        "Rate 10 from hub to 1 receiver, with 0 listed failures.",
+        parts: 8,
+        hops: "1 hop",
+      ) + """
         Relay rules, the same in every case
           relay  load  lane  sends
           hub     7/7  a.1   = x1
@@ -965,12 +954,11 @@ test "asking for the fewest parts gives the usual tables" with scenarios {
   with_tool(() => {
     expect run_command("- --parts 2", input: map) == CommandResult {
       exit_code: 0,
-      stdout: """
-        Rate 20 from mainland to 1 receiver, with 3 listed failures and 2 partial failures.
-        The stream goes in equal parts x1 to x2. LINK.N is a lane of a link, the size of one part.
-        Multipliers are hex bytes in GF(256) modulo 0x11d, + is XOR, and a failed link gives 0.
-        A round takes at most 2 hops.
-
+      stdout: heading(
+        "Rate 20 from mainland to 1 receiver, with 3 listed failures and 2 partial failures.",
+        parts: 2,
+        hops: "2 hops",
+      ) + """
         Relay rules, the same in every case
           relay      load  lane     sends
           mainland  10/10  north.1  = x1
@@ -1009,14 +997,12 @@ test "frames and a rehearsed cut follow from the parts that are asked for" with 
     command = "- --parts 2 --pilots 10 --sample feed --cut a --at 30"
     expect run_command(command, input: twin_text) == CommandResult {
       exit_code: 0,
-      stdout: """
-        Rate 10 from hub to 2 receivers, with 2 listed failures.
-        The stream goes in equal parts x1 to x2. LINK.N is a lane of a link, the size of one part.
-        Multipliers are hex bytes in GF(256) modulo 0x11d, + is XOR, and a failed link gives 0.
-        A round takes at most 2 hops.
-        A frame is 2 pilot rounds and 20 feed rounds. Pilot K has 01 as xK, and 00 elsewhere.
-        A receiver uses its first table that gives back the pilots on both sides of a frame.
-
+      stdout: heading(
+        "Rate 10 from hub to 2 receivers, with 2 listed failures.",
+        parts: 2,
+        hops: "2 hops",
+        frame: "2 pilot rounds and 20 feed rounds",
+      ) + """
         Relay rules, the same in every case
           relay   load  lane  sends
           hub    11/12  a.1   = x1
