@@ -282,21 +282,12 @@ test "a demand beyond capacity exits with 1, and names the bottleneck links" wit
   })
 }
 
-// The least that any receiver can be sent in any case.
-fn highest_rate(network: Network) -> Int {
-  capacities = network.receivers.flat_map(receiver => {
-    network.cases.map(case => samples.plain_capacity(network, receiver, case))
-  })
-
-  capacities.min() else panic("a map has a receiver")
-}
-
 test "a generated map is served at its highest rate, and refused at one more" (seed: u32)
     with scenarios {
   var rng = random.new(seed)
   network = samples.random_network(seed, false)
   map = Sketch.of(network).renamed(edit rng)
-  rate = highest_rate(network)
+  rate = samples.least_capacity(network)
   with_tool(() => {
     if rate > 0 {
       full = Sketch { ..map, rate }
@@ -342,29 +333,25 @@ fn expect_bottleneck(map: Sketch, line: Str) {
 
 test "a loop that can't be avoided exits with 3, and names its links" with scenarios {
   with_tool(() => {
-    expect run_command("-", input: ring_text) == CommandResult {
-      exit_code: 3,
-      stderr: """
-        cablecut: no design found: the capacity is there, but a mixture would feed into itself
-          around the loop ab -> bc -> cd -> da
-          More capacity on those links, or fewer failures, may remove the loop.
-
-        """,
-    }
+    expect run_command("-", input: ring_text) == loop_refusal("ab -> bc -> cd -> da")
   })
 }
 
-// The refusal that names the whole of a ring from `ring_lines`.
-fn ring_refusal(name: Str, sites: Int) -> CommandResult {
+fn loop_refusal(lap: Str) -> CommandResult {
   CommandResult {
     exit_code: 3,
     stderr: """
       cablecut: no design found: the capacity is there, but a mixture would feed into itself
-        around the loop {List.filled_by(sites, site => "{name}-{site}").join(" -> ")}
+        around the loop {lap}
         More capacity on those links, or fewer failures, may remove the loop.
 
       """,
   }
+}
+
+// The refusal that names the whole of a ring from `ring_lines`.
+fn ring_refusal(name: Str, sites: Int) -> CommandResult {
+  loop_refusal(List.filled_by(sites, site => "{name}-{site}").join(" -> "))
 }
 
 test "of two rings, the full one is named, whichever is written first" with scenarios {
@@ -566,7 +553,7 @@ test "with pilots, a generated map is served at the rate that's offered, and no 
   network = samples.random_network(seed, false)
   map = Sketch.of(network).renamed(edit rng)
   n = samples.random_spacing(edit rng)
-  rate = highest_rate(network) * n / (n + 1)
+  rate = samples.least_capacity(network) * n / (n + 1)
   with_tool(() => {
     if rate > 0 {
       full = Sketch { ..map, rate }
@@ -744,36 +731,33 @@ test "a mistake in a cut exits with 2, before any refusal" with scenarios {
   })
 }
 
-test "no option that --help lists can be given twice" with scenarios {
+test "no option can be given twice, even with the same value, whatever the map" with scenarios {
   with_tool(() => {
+    var repeats: List<(Text, Text)> = [
+      ("--cut", "- --pilots 10 --cut a --cut b"),
+      ("--cut", "- --pilots 10 --cut=a --at 2 --cut a"),
+      ("--at", "- --pilots 10 --cut a --at 1 --at 2"),
+      ("--pilots", "- --pilots 10 --pilots 20"),
+      ("--max-parts", "- --max-parts 256 --max-parts=256"),
+      ("--sample", "- --sample islands.map --sample butterfly.map"),
+    ]
+
+    // The rest come from --help, so that a new option is tried too.
     lines = run_command("--help").stdout.lines().map(line => "{line.trim()}")
     usages = lines.filter(line => line.starts_with("--")).map(line => "{line.cut_text("  ").0}")
-    expect usages.has("--cut LINKS") and usages.has("--listed-only")
+    expect usages.has("--cut LINKS") and usages.has("--parts N") and usages.has("--listed-only")
     for usage in usages {
       (name, value) = usage.cut(' ')
       once = if value is none { "{name}" } else { "{name} 1" }
-      expect run_command("{once} islands.map {once}")
-        == CommandResult { exit_code: 2, stderr: "cablecut: {name} was given twice (see --help)\n" }
+      repeats.push(("{name}", "- {once} {once}"))
+      repeats.push(("{name}", "{once} - {once}"))
     }
-  })
-}
 
-test "an option that's given twice exits with 2, even with the same value" with scenarios {
-  (options, name) = each(
-    ("--pilots 10 --cut a --cut b", "--cut"),
-    ("--pilots 10 --cut=a --at 2 --cut a", "--cut"),
-    ("--pilots 10 --cut a --at 1 --at 2", "--at"),
-    ("--pilots 10 --pilots 20", "--pilots"),
-    ("--parts 2 --parts 2", "--parts"),
-    ("--max-parts 256 --max-parts=256", "--max-parts"),
-    ("--sample islands.map --sample butterfly.map", "--sample"),
-    ("--listed-only --listed-only", "--listed-only"),
-  )
-
-  with_tool(() => {
-    for map in [twin_text, "not a map"] {
-      expect run_command("- {options}", input: map)
-        == CommandResult { exit_code: 2, stderr: "cablecut: {name} was given twice (see --help)\n" }
+    for (name, command) in repeats {
+      stderr = "cablecut: {name} was given twice (see --help)\n"
+      for map in [twin_text, "not a map"] {
+        expect run_command(command, input: map) == CommandResult { exit_code: 2, stderr }
+      }
     }
   })
 }
@@ -809,7 +793,7 @@ test "a cut on a generated map goes as it does round by round" (seed: u32) with 
   var rng = random.new(seed)
   network = samples.random_network(seed, false)
   pilots = rng.between(1, 3)
-  most = highest_rate(network) * pilots / (pilots + 1)
+  most = samples.least_capacity(network) * pilots / (pilots + 1)
   if most == 0 { return }
   map = Sketch { ..Sketch.of(network).renamed(edit rng), rate: rng.between(most.ceil_div(2), most) }
   with_tool(() => {
@@ -838,22 +822,30 @@ test "a cut on a generated map goes as it does round by round" (seed: u32) with 
   })
 }
 
-test "a cut of the islands' links goes as it does round by round, whenever it comes"
-    with scenarios {
+// Tries the cut at every round of the stream, and compares each answer with the model's.
+fn expect_cut_whenever(text: Str, links: Str, pilots: Int, sample_size: Size, options: Str = "") {
   var rng = random.new(0)
-  text = islands_text.replace("rate 20", "rate 10")
   map = Sketch.of(map_file.parse(text))
-  links = each("north", "deep", "sound minch", "north middle").words().map(link => "{link}")
-  var cut = installer.Rehearsal { pilots: 1, sample: rng.bytes(21), links, at: 1 }
+  names = links.split(',').map(link => "{link}")
+  var cut = installer.Rehearsal { pilots, sample: rng.bytes(sample_size), links: names, at: 1 }
+  write_file("feed", cut.sample)
+  command = "- --pilots {pilots} --sample feed {options}"
+  output = run_command(command, input: text).stdout
+  for at in 1..=installer.last_round(map, output, cut) {
+    cut.at = at
+    expect run_command("{command} --cut {links} --at {at}", input: text).stdout
+      == "{output}\n{installer.rehearse(map, output, cut)}"
+  }
+}
+
+test "a cut goes as it does round by round, whenever it comes" with scenarios {
+  islands = islands_text.replace("rate 20", "rate 10")
   with_tool(() => {
-    write_file("feed", cut.sample)
-    command = "- --pilots 1 --sample feed"
-    output = run_command(command, input: text).stdout
-    for at in 1..=installer.last_round(map, output, cut) {
-      cut.at = at
-      expect run_command("{command} --cut {links.join(",")} --at {at}", input: text).stdout
-        == "{output}\n{installer.rehearse(map, output, cut)}"
+    for links in ["north", "deep", "sound,minch", "north,middle"] {
+      expect_cut_whenever(islands, links, pilots: 1, sample_size: 21)
     }
+
+    expect_cut_whenever(twin_text, "a", pilots: 10, sample_size: 100, options: "--parts 3")
   })
 }
 
@@ -1189,7 +1181,7 @@ test "a generated map goes in just the parts that are asked for, if it has the l
     with scenarios {
   var rng = random.new(seed)
   drawn = samples.random_network_and_pilots(seed, false)
-  most = max(highest_rate(drawn), 1)
+  most = max(samples.least_capacity(drawn), 1)
   network = Network { ..drawn, rate: rng.between(most.ceil_div(2), most) }
   map = Sketch.of(network).renamed(edit rng)
   (parts, listed_only) = (rng.between(1, 6), rng.chance(0.3))
@@ -1228,7 +1220,11 @@ test "a rate that's offered isn't refused for capacity or lanes, with the same o
     with scenarios {
   var rng = random.new(seed)
   network = samples.random_network(seed, false)
-  map = Sketch { ..Sketch.of(network), rate: max(highest_rate(network), 1) + rng.below(3) }
+  map = Sketch {
+    ..Sketch.of(network),
+    rate: max(samples.least_capacity(network), 1) + rng.below(3),
+  }
+
   pilots = each("", " --pilots {samples.random_spacing(edit rng)}")
   parts = each("", " --parts {rng.between(1, 6)}", " --max-parts {rng.between(1, 3)}")
   with_tool(() => {
@@ -1236,22 +1232,6 @@ test "a rate that's offered isn't refused for capacity or lanes, with the same o
     rate = offered_rate(run_command(command, input: map.write(edit rng)).stderr) else return
     again = run_command(command, input: Sketch { ..map, rate }.write(edit rng))
     expect again.exit_code == 0 or again.stderr.contains("the stream would need more than")
-  })
-}
-
-test "a cut in fixed parts goes as it does round by round, whenever it comes" with scenarios {
-  var rng = random.new(0)
-  map = Sketch.of(map_file.parse(twin_text))
-  var cut = installer.Rehearsal { pilots: 10, sample: rng.bytes(100), links: ["a"], at: 1 }
-  with_tool(() => {
-    write_file("feed", cut.sample)
-    command = "- --parts 3 --pilots 10 --sample feed"
-    output = run_command(command, input: twin_text).stdout
-    for at in 1..=installer.last_round(map, output, cut) {
-      cut.at = at
-      expect run_command("{command} --cut a --at {at}", input: twin_text).stdout
-        == "{output}\n{installer.rehearse(map, output, cut)}"
-    }
   })
 }
 

@@ -137,6 +137,15 @@ pub fn plain_capacity(network: Network, receiver: SiteId, case: Case) -> Int {
   plain_lanes(Network { ..network, pilots: none }, receiver, case, network.rate)
 }
 
+// The least that any receiver can be sent in any case.
+pub fn least_capacity(network: Network) -> Int {
+  capacities = network.receivers.flat_map(receiver => {
+    network.cases.map(case => plain_capacity(network, receiver, case))
+  })
+
+  capacities.min() else panic("a map has a receiver")
+}
+
 pub fn is_short(network: Network, receiver: SiteId, case: Case) -> Bool {
   capacity = plain_capacity(network, receiver, case)
   n = network.pilots else return capacity < network.rate
