@@ -1,9 +1,12 @@
-// These tests run the real main on a simulated machine.
+// These tests run the real main on a simulated machine. Those here are of its input and output, and
+// the rest are in command/, by topic.
 import random
 import server/scenarios { CommandResult, run_command, start_command, write_file }
 import ./command/expected { heading }
 import ./installer
-import ./samples { butterfly_text, hub_text, islands_text, ring_lines, ring_text }
+import ./samples {
+  butterfly_text, hub_text, islands_text, ring_lines, ring_text, twin_text, uneven_text,
+}
 import ./sketch { Sketch }
 
 // The links x and y lead on from the receiver, so no design needs them.
@@ -17,7 +20,7 @@ const spur_text = """
 
   """
 
-fn with_tool(scene: fn()) {
+pub fn with_tool(scene: fn()) {
   scenarios.run(main, autostart: false, () => {
     write_file("butterfly.map", butterfly_text)
     write_file("islands.map", islands_text)
@@ -580,20 +583,6 @@ test "with pilots, a generated map is served at the rate that's offered, and no 
   })
 }
 
-const twin_text = """
-  source hub
-  rate 10
-  receiver skye lewis
-  link a hub -> skye 12
-  link b hub -> skye 12
-  link c skye -> lewis 11
-  fail a
-  fail b
-
-  """
-
-const fox = "The quick brown fox jumps over it.\n"
-
 test "a rehearsed cut ends the output, and changes nothing before it" with scenarios {
   tables = heading(
     "Rate 10 from hub to 2 receivers, with 2 listed failures.",
@@ -630,7 +619,7 @@ test "a rehearsed cut ends the output, and changes nothing before it" with scena
     """
 
   with_tool(() => {
-    write_file("feed", fox)
+    write_file("feed", samples.fox)
     command = "- --pilots 10 --sample feed"
     expect run_command(command, input: twin_text) == CommandResult { exit_code: 0, stdout: tables }
     expect run_command("{command} --cut a --at 15", input: twin_text) == CommandResult {
@@ -660,7 +649,7 @@ test "a rehearsed cut ends the output, and changes nothing before it" with scena
 test "a cut may fall between two pilots" with scenarios {
   map = "source hub\nrate 18\nreceiver skye\nlink a hub -> skye 10\nlink b hub -> skye 10\n"
   with_tool(() => {
-    write_file("feed", fox.repeat(3))
+    write_file("feed", samples.fox.repeat(3))
     expect run_command("- --pilots 9 --sample feed --cut a --at 22", input: map) == CommandResult {
       exit_code: 0,
       stdout: heading(
@@ -709,82 +698,6 @@ test "a cut starts at round 1 by default, and its numbers have no commas" with s
         lewis: 6553/6554 frames, ends with no table
 
       """)
-  })
-}
-
-test "a mistake in a cut exits with 2, before any refusal" with scenarios {
-  (options, message) = each(
-    ("--cut a", "--cut needs --pilots"),
-    ("--pilots 10 --at 1", "--at needs --cut"),
-    ("--pilots 10 --cut a --at 0", "--at"),
-    ("--pilots 10 --cut a,deep", "--cut: deep isn't the name of a link"),
-    ("--pilots 10 --cut a,b,a", "--cut: a is listed twice"),
-    ("--pilots 10 --cut a,", "--cut: a link's name is empty"),
-    ("--pilots 10 --cut=", "--cut: a link's name is empty"),
-  )
-
-  with_tool(() => {
-    for map in [twin_text, twin_text.replace("rate 10", "rate 99")] {
-      refused = run_command("- {options}", input: map)
-      expect refused.exit_code == 2 and refused.stdout == "" and refused.stderr.contains(message)
-    }
-  })
-}
-
-test "no option can be given twice, even with the same value, whatever the map" with scenarios {
-  with_tool(() => {
-    var repeats: List<(Text, Text)> = [
-      ("--cut", "- --pilots 10 --cut a --cut b"),
-      ("--cut", "- --pilots 10 --cut=a --at 2 --cut a"),
-      ("--at", "- --pilots 10 --cut a --at 1 --at 2"),
-      ("--pilots", "- --pilots 10 --pilots 20"),
-      ("--max-parts", "- --max-parts 256 --max-parts=256"),
-      ("--sample", "- --sample islands.map --sample butterfly.map"),
-    ]
-
-    // The rest come from --help, so that a new option is tried too.
-    lines = run_command("--help").stdout.lines().map(line => "{line.trim()}")
-    usages = lines.filter(line => line.starts_with("--")).map(line => "{line.cut_text("  ").0}")
-    expect usages.has("--cut LINKS") and usages.has("--parts N") and usages.has("--listed-only")
-    for usage in usages {
-      (name, value) = usage.cut(' ')
-      once = if value is none { "{name}" } else { "{name} 1" }
-      repeats.push(("{name}", "- {once} {once}"))
-      repeats.push(("{name}", "{once} - {once}"))
-    }
-
-    for (name, command) in repeats {
-      stderr = "cablecut: {name} was given twice (see --help)\n"
-      for map in [twin_text, "not a map"] {
-        expect run_command(command, input: map) == CommandResult { exit_code: 2, stderr }
-      }
-    }
-  })
-}
-
-test "a link or a file that's spelled like an option isn't a second use of it" with scenarios {
-  name = each("--listed-only", "--cut", "--")
-  with_tool(() => {
-    write_file("--listed-only", twin_text.replace("link c", "link {name}"))
-    command = "--pilots 10 --cut {name} --listed-only"
-    expect run_command("{command} -- --listed-only").stdout.contains("Cut of {name} from")
-    expect run_command("{command} --listed-only -- --listed-only").exit_code == 2
-  })
-}
-
-test "a round after the closing pilots exits with 2, once there's a design" with scenarios {
-  with_tool(() => {
-    write_file("feed", fox)
-    command = "- --pilots 10 --sample feed --cut a --at"
-    expect run_command("{command} 40", input: twin_text).exit_code == 0
-
-    round = each(41, Int.max_value())
-    expect run_command("{command} {round}", input: twin_text) == CommandResult {
-      exit_code: 2,
-      stderr: "cablecut: --at: round {round} is after the last round, which is 40\n",
-    }
-
-    expect run_command("{command} {round}", input: "{twin_text}fail c").exit_code == 1
   })
 }
 
@@ -848,9 +761,6 @@ test "a cut goes as it does round by round, whenever it comes" with scenarios {
     expect_cut_whenever(twin_text, "a", pilots: 10, sample_size: 100, options: "--parts 3")
   })
 }
-
-const uneven_text =
-  "source hub\nrate 10\nreceiver skye\nlink a hub -> skye 7\nlink b hub -> skye 4\n"
 
 test "the stream goes in the parts that are asked for, though fewer would do" with scenarios {
   map = "source hub\nrate 10\nreceiver skye\nlink a hub -> cape 10\nlink b cape -> skye 25\n"
@@ -985,7 +895,7 @@ test "asking for the fewest parts gives the usual tables" with scenarios {
 
 test "frames and a rehearsed cut follow from the parts that are asked for" with scenarios {
   with_tool(() => {
-    write_file("feed", fox.repeat(4))
+    write_file("feed", samples.fox.repeat(4))
     command = "- --parts 2 --pilots 10 --sample feed --cut a --at 30"
     expect run_command(command, input: twin_text) == CommandResult {
       exit_code: 0,
@@ -1155,25 +1065,6 @@ test "a stream isn't split further for a loop, if its parts are fixed" with scen
     expect run_command("- --parts 1", input: map) == run_command("-", input: ring_text)
     expect run_command("- --parts 1", input: map).exit_code == 3
     expect run_command("- --parts 2", input: map) == run_command("-", input: map)
-  })
-}
-
-test "a number of parts that's out of range, or over the limit, exits with 2" with scenarios {
-  (options, message) = each(
-    ("--parts 0", "--parts must be 1 to 256"),
-    ("--parts 257", "--parts must be 1 to 256"),
-    ("--parts 257 --max-parts 300", "--parts must be 1 to 256"),
-    ("--parts 8 --max-parts 4", "--parts is more than --max-parts"),
-    ("--max-parts 7 --parts 8", "--parts is more than --max-parts"),
-  )
-
-  with_tool(() => {
-    for map in [uneven_text, "not a map"] {
-      expect run_command("- {options}", input: map)
-        == CommandResult { exit_code: 2, stderr: "cablecut: {message} (see --help)\n" }
-    }
-
-    expect run_command("- --parts 8 --max-parts 8", input: uneven_text).exit_code == 0
   })
 }
 

@@ -8,6 +8,26 @@ pub const butterfly_text: Str = embed "../maps/butterfly.map"
 pub const islands_text: Str = embed "../maps/islands.map"
 pub const ring_text: Str = embed "../maps/one-way-ring.map"
 
+// Either a or b is enough for skye, which passes the stream on to lewis.
+pub const twin_text = """
+  source hub
+  rate 10
+  receiver skye lewis
+  link a hub -> skye 12
+  link b hub -> skye 12
+  link c skye -> lewis 11
+  fail a
+  fail b
+
+  """
+
+// The links have the capacity, but whole lanes fit it in only some numbers of parts.
+pub const uneven_text =
+  "source hub\nrate 10\nreceiver skye\nlink a hub -> skye 7\nlink b hub -> skye 4\n"
+
+// A sample of 35 bytes.
+pub const fox = "The quick brown fox jumps over it.\n"
+
 // The stream's two parts go by two of three links to b, and a mixture of them goes by the third.
 pub fn triple() -> Network {
   map_file.parse("""
