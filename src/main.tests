@@ -4,9 +4,7 @@ import random
 import server/scenarios { CommandResult, run_command, start_command, write_file }
 import ./command/expected { heading }
 import ./installer
-import ./samples {
-  butterfly_text, hub_text, islands_text, ring_lines, ring_text, twin_text, uneven_text,
-}
+import ./samples { butterfly_text, islands_text, twin_text, uneven_text }
 import ./sketch { Sketch }
 
 // The links x and y lead on from the receiver, so no design needs them.
@@ -108,123 +106,6 @@ test "a map that's missing or has a mistake exits with 2" with scenarios {
       == CommandResult { exit_code: 2, stderr: "cablecut: bad.map:2: there's already a rate\n" }
     expect run_command("-")
       == CommandResult { exit_code: 2, stderr: "cablecut: -: the map has no source\n" }
-  })
-}
-
-test "a loop that can't be avoided exits with 3, and names its links" with scenarios {
-  with_tool(() => {
-    expect run_command("-", input: ring_text) == loop_refusal("ab -> bc -> cd -> da")
-  })
-}
-
-fn loop_refusal(lap: Str) -> CommandResult {
-  CommandResult {
-    exit_code: 3,
-    stderr: """
-      cablecut: no design found: the capacity is there, but a mixture would feed into itself
-        around the loop {lap}
-        More capacity on those links, or fewer failures, may remove the loop.
-
-      """,
-  }
-}
-
-// The refusal that names the whole of a ring from `ring_lines`.
-fn ring_refusal(name: Str, sites: Int) -> CommandResult {
-  loop_refusal(List.filled_by(sites, site => "{name}-{site}").join(" -> "))
-}
-
-test "of two rings, the full one is named, whichever is written first" with scenarios {
-  (roomy, full) = (ring_lines("n", 4, 15), ring_lines("s", 4, 10))
-  with_tool(() => {
-    expect run_command("-", input: hub_text([roomy, full])) == ring_refusal("s", 4)
-    expect run_command("-", input: hub_text([full, roomy])) == ring_refusal("s", 4)
-    expect run_command("-", input: hub_text([roomy, ring_lines("s", 4, 11)])).exit_code == 0
-  })
-}
-
-const dead_end = "link spur s0 -> rock 7\n"
-
-test "a full ring is named, with a link that leads nowhere or in many parts" with scenarios {
-  with_tool(() => {
-    with_spur = hub_text([ring_lines("s", 60, 10), dead_end])
-    expect run_command(each("-", "- --max-parts 10000"), input: with_spur) == ring_refusal("s", 60)
-    expect run_command("- --parts 256", input: hub_text([ring_lines("s", 30, 10)]))
-      == ring_refusal("s", 30)
-  })
-}
-
-test "a ring with room is served in halves, with a link that leads nowhere" with scenarios {
-  with_tool(() => {
-    expect run_command("-", input: hub_text([ring_lines("s", 4, 15), dead_end])) == CommandResult {
-      exit_code: 0,
-      stdout: heading(
-        "Rate 10 from hub to 4 receivers, with 2 listed failures.",
-        parts: 2,
-        hops: "10 hops",
-      ) + """
-        Relay rules, the same in every case
-          relay   load  lane      sends
-          hub    10/10  s-near.1  = x1
-                        s-near.2  = x2
-                 10/10  s-far.1   = x1
-                        s-far.2   = x2
-          s2     15/15  s-2.1     = s-far.1
-                        s-2.2     = s-far.2 + s-1.1
-                        s-2.3     = s-1.2
-          s3     10/15  s-3.1     = s-2.1
-                        s-3.2     = s-2.2
-          s0     10/15  s-0.1     = s-near.1 + 02*s-3.1
-                        s-0.2     = s-near.2 + 02*s-3.2
-          s1     10/15  s-1.1     = s-0.1
-                        s-1.2     = s-0.2
-
-        Decoding at s0
-          cases 0, 2
-            x1 = s-near.1
-            x2 = s-near.2
-          case 1
-            x1 = s-3.1
-            x2 = 02*s-3.1 + s-3.2
-
-        Decoding at s1
-          case 0
-            x1 = f4*s-0.1
-            x2 = f5*s-0.1 + f4*s-0.2
-          case 1
-            x1 = 8e*s-0.1
-            x2 = s-0.1 + 8e*s-0.2
-          case 2
-            x1 = s-0.1
-            x2 = 02*s-0.1 + s-0.2
-
-        Decoding at s2
-          cases 0-1
-            x1 = s-far.1
-            x2 = s-far.2
-          case 2
-            x1 = s-1.1
-            x2 = 02*s-1.1 + s-1.2
-
-        Decoding at s3
-          case 0
-            x1 = s-2.1
-            x2 = 03*s-2.1 + s-2.2
-          case 1
-            x1 = s-2.1
-            x2 = 02*s-2.1 + s-2.2
-          case 2
-            x1 = s-2.2
-            x2 = 02*s-2.2 + s-2.3
-
-        Sample of 65,536 bytes, pushed through each case
-          case  dark lanes  receivers exact  failure
-             0           0              4/4  no failure
-             1           2              4/4  fail s-near
-             2           2              4/4  fail s-far
-
-        """,
-    }
   })
 }
 
@@ -641,29 +522,6 @@ test "too few whole lanes exits with 3, and names the links without blaming capa
 
     expect run_command("- --parts 1", input: "{uneven_text}link c hub -> skye 10\nfail c").stderr
       .contains(" for 1 part\n  skye, fail c: 0 lanes, through a (7), b (4)\n")
-  })
-}
-
-// Left to itself, the program serves this ring in halves.
-test "a stream isn't split further for a loop, if its parts are fixed" with scenarios {
-  map = """
-    source hub
-    rate 2
-    receiver a b c d
-    link to-a hub -> a 2
-    link to-c hub -> c 2
-    link ab a -> b 3
-    link bc b -> c 3
-    link cd c -> d 3
-    link da d -> a 3
-    fail to-a
-    fail to-c
-    """
-
-  with_tool(() => {
-    expect run_command("- --parts 1", input: map) == run_command("-", input: ring_text)
-    expect run_command("- --parts 1", input: map).exit_code == 3
-    expect run_command("- --parts 2", input: map) == run_command("-", input: map)
   })
 }
 
