@@ -2,12 +2,15 @@ import random
 import ./capacity
 import ./map_file
 import ./network { Link }
+import ./rings { Ring }
 import ./samples
 
 // A ring of up to 6 sites that's full or nearly so, with a few more links, some of which may fail.
 fn random_ring(seed: u32) -> Network {
   var rng = random.new(seed)
-  var network = samples.ring(rng.between(4, 6), 4, if rng.chance(0.7) { [4] } else { [1, 3] })
+  sites = rng.between(4, 6)
+  capacities: List<Int> = if rng.chance(0.7) { [4] } else { [1, 3] }
+  var network = Ring { sites, rate: 4, capacities }.network()
   for edit link in network.links {
     if rng.chance(0.2) { link.capacity += rng.between(1, 4) }
   }
@@ -58,7 +61,7 @@ test "a link is needed just if the receiver would be short without one of its la
 }
 
 test "a ring is a deadlock until its lanes are small enough to leave one spare" {
-  network = samples.ring(4, 10, [11])
+  network = Ring { sites: 4, rate: 10, capacities: [11] }.network()
   expect find(network, each(1, 9)) == Loop { links: [2, 3, 4, 5] }
   expect find(network, each(10, 256)) is none
 }
@@ -66,7 +69,8 @@ test "a ring is a deadlock until its lanes are small enough to leave one spare" 
 test "the loop is the full ring, and not one that it feeds or a narrow shortcut" {
   fed = "link down s1 -> t0 10\nlink t-0 t0 -> t1 10\nlink t-1 t1 -> t0 10\nreceiver t0 t1\n"
   shortcut = "link short s0 -> s2 3\n"
-  network = map_file.parse(samples.hub_text([fed, shortcut, samples.ring_lines("s", 8, 10)]))
+  ring = Ring { sites: 8, rate: 10, capacities: [10] }
+  network = map_file.parse("{fed}{shortcut}{ring.text()}")
   expect find(network, 256)?.links == List.filled_by(8, link => LinkId(6 + link))
 }
 

@@ -1,6 +1,7 @@
 import random
 import ./map_file
 import ./network { Link }
+import ./rings { Ring }
 import ./samples { terms }
 
 test "a map without loops is accepted exactly when it has the capacity" (seed: u32) {
@@ -108,13 +109,13 @@ test "a ring that has no room for another whole stream is served in halves" {
 }
 
 test "a ring that's four fifths full is served in quarters" {
-  expect plan(samples.ring(8, 8, [10])).parts == 4
+  expect plan(Ring { sites: 8, rate: 8, capacities: [10] }.network()).parts == 4
 }
 
 // One spare lane is enough, since each mixture can then move over by a lane on every lap.
 test "a ring with any room to spare is served" {
   (rate, capacity) = each((3, 4), (5, 6), (9, 10), (17, 20), (40, 41), (2400, 2488))
-  expect plan(samples.ring(each(4, 7), rate, [capacity])) succeeds
+  expect plan(Ring { sites: each(4, 7), rate, capacities: [capacity] }.network()) succeeds
 }
 
 // The rate alone divides every capacity, but with its pilots it leaves a quarter of each unused.
@@ -125,26 +126,25 @@ test "a ring is split further when it's the pilots that leave part of a lane" {
 }
 
 // A ring that's full or has room. Some have a narrow way around their first link.
-fn random_ring_lines(name: Str, edit rng: random.Rng) -> Text {
-  var text = samples.ring_lines(name, rng.between(4, 5), rng.choice([10, 10, 11, 13, 15]) else 10)
-  if rng.chance(0.5) {
-    text.add("link {name}-out {name}0 -> {name}-rock 10\n")
-    text.add("link {name}-back {name}-rock -> {name}1 {rng.between(1, 4)}\n")
-  }
-
-  text
+fn random_bypassed_ring(name: Str, edit rng: random.Rng) -> Ring {
+  sites = rng.between(4, 5)
+  capacity = rng.choice([10, 10, 11, 13, 15]) else 10
+  bypass: List<Int> = if rng.chance(0.5) { [10, rng.between(1, 4)] } else { [] }
+  Ring { name, sites, rate: 10, capacities: [capacity], bypass }
 }
 
 test "of several rings, the one that's named is refused on its own too" (seed: u32) {
-  var rng = random.new(seed), rings = Map<Text, Text>()
-  for ring in 0..rng.between(2, 3) { rings["r{ring}"] = random_ring_lines("r{ring}", edit rng) }
+  var rng = random.new(seed), by_name = Map<Text, Ring>()
+  for ring in 0..rng.between(2, 3) {
+    by_name["r{ring}"] = random_bypassed_ring("r{ring}", edit rng)
+  }
 
-  network = map_file.parse(samples.hub_text(rings.values()))
+  network = map_file.parse(rings.text_of(by_name.values()))
   _ = plan(network, max_parts: 16) catch refusal {
     :looped(found) = refusal else panic("only a loop is in the way")
     names = Set.of(found.links.map(link => "{network.links[link].name.cut('-').0}")).keys()
     [name] = names else panic("no loop spans two rings")
-    expect plan(map_file.parse(samples.hub_text([rings[name]])), max_parts: 16) fails :looped(_)
+    expect plan(by_name[name].network(), max_parts: 16) fails :looped(_)
     return
   }
 }
@@ -169,7 +169,7 @@ test "a full ring is refused promptly, whatever its size, parts and unused links
   (sites, rate) = (rng.between(4, 60), rng.between(2, 256))
   share = rng.between(1, rate - 1)
   capacities: List<Int> = if rng.chance(0.5) { [rate] } else { [share, rate - share] }
-  network = with_unused_links(samples.ring(sites, rate, capacities), edit rng)
+  network = with_unused_links(Ring { sites, rate, capacities }.network(), edit rng)
   max_parts = each(256, 10_000, 4_294_967_295)
   fixed_parts: PartCount? = if rng.chance(0.3) { 256 / rate * rate } else { none }
   _ = plan(network, max_parts, fixed_parts: fixed_parts) catch refusal {
@@ -199,8 +199,8 @@ test "a loop that more parts got round isn't named when something else is in the
     reef.add("fail {names.filter(other => other != name).join(" ")}\n")
   }
 
-  network = map_file.parse(samples.hub_text([samples.ring_lines("n", 4, 15), reef]))
-  expect plan(network) fails :crowded(_)
+  ring = Ring { sites: 4, rate: 10, capacities: [15] }
+  expect plan(map_file.parse("{ring.text()}{reef}")) fails :crowded(_)
 }
 
 // The stream needs two parts, and one failure has 11 links.
@@ -228,7 +228,7 @@ test "asking for the parts that would be chosen gives the same design" (
 }
 
 test "fixed parts are tried alone, though twice as many would get around the loop" {
-  network = samples.ring(8, 8, [10])
+  network = Ring { sites: 8, rate: 8, capacities: [10] }.network()
   expect plan(network, fixed_parts: each(1, 2, 3)) fails :looped(_)
   expect plan(network, fixed_parts: 5).parts == 5
 }

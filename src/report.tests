@@ -2,6 +2,7 @@ import random
 import ./installer
 import ./map_file
 import ./multipliers { Crowded }
+import ./rings { Ring }
 import ./samples { triple, triple_design }
 import ./sketch { Sketch }
 
@@ -58,7 +59,7 @@ test "the printed tables restore the stream on generated maps" (seed: u32, has_l
 }
 
 test "a round that circles a ring counts the hops of every lap" {
-  network = samples.ring(8, 8, [10])
+  network = Ring { sites: 8, rate: 8, capacities: [10] }.network()
   expect tables(network, planner.plan(network)).contains("\nA round takes at most 36 hops.\n")
   expect_printed_tables_work(network, 0)
 }

@@ -2,6 +2,7 @@ import random
 import ./capacity
 import ./deadlock
 import ./map_file
+import ./rings { Ring }
 import ./samples
 import ./wiring { LaneId }
 
@@ -168,14 +169,14 @@ fn loop_in(network: Network, parts: Size) -> List<LinkId> {
 }
 
 test "a loop that winds through many lanes doesn't repeat its links" {
-  links = loop_in(samples.ring(4, 21, [10, 11]), 21)
+  links = loop_in(Ring { sites: 4, rate: 21, capacities: [10, 11] }.network(), 21)
   expect Set.of(links).size == links.size
 }
 
 test "the links that are named make one closed loop, with each link once" {
   (sites, capacities) = (each(4..7), each([2, 3], [3, 4], [1, 5], [5, 6]))
   rate = capacities.sum()
-  network = samples.ring(sites, rate, capacities)
+  network = Ring { sites, rate, capacities }.network()
   links = loop_in(network, rate)
   expect links.size > 0 and Set.of(links).size == links.size
   for at, link in links {

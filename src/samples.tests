@@ -66,35 +66,6 @@ pub fn terms(pairs: [(u8, Size)]) -> List<Term> {
   pairs.map(((factor, signal)) => Term { factor, signal })
 }
 
-// A one-way ring of receivers with two ways in, which can each fail. Each site is joined to the
-// next by a link of each of these capacities.
-pub fn ring(sites: Int, rate: Int, capacities: [Int]) -> Network {
-  var text = "source hub\nrate {rate}\nfail near\nfail far\n"
-  text.add("link near hub -> s0 {rate}\nlink far hub -> s{sites / 2} {rate}\n")
-  for site in 0..sites {
-    text.add("receiver s{site}\n")
-    for index, capacity in capacities {
-      text.add("link l{site}-{index} s{site} -> s{(site + 1) % sites} {capacity}\n")
-    }
-  }
-
-  map_file.parse(text)
-}
-
-// The lines for such a ring at rate 10, with one link from each site. Several can share a hub.
-pub fn ring_lines(name: Str, sites: Int, capacity: Int) -> Text {
-  var text = "link {name}-near hub -> {name}0 10\nlink {name}-far hub -> {name}{sites / 2} 10\n"
-  text.add("fail {name}-near\nfail {name}-far\n")
-  for site in 0..sites {
-    text.add("receiver {name}{site}\n")
-    text.add("link {name}-{site} {name}{site} -> {name}{(site + 1) % sites} {capacity}\n")
-  }
-
-  text
-}
-
-pub fn hub_text(lines: [Text]) -> Text { "source hub\nrate 10\n{lines.join("")}" }
-
 // Returns the text of a map of up to 7 sites. Without loops, every link leads to a later site.
 // With them, a link may even lead back to the source.
 pub fn random_map(seed: u32, has_loops: Bool) -> Text {

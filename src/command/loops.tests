@@ -1,7 +1,8 @@
 // One-way rings, on which a mixture could feed into itself.
 import server/scenarios { CommandResult, run_command }
 import ../main { with_tool }
-import ../samples { hub_text, ring_lines, ring_text }
+import ../rings { Ring }
+import ../samples { ring_text }
 import ./expected { heading }
 
 const dead_end = "link spur s0 -> rock 7\n"
@@ -18,9 +19,9 @@ fn loop_refusal(lap: Str) -> CommandResult {
   }
 }
 
-// The refusal that names the whole of a ring from `ring_lines`.
-fn ring_refusal(name: Str, sites: Int) -> CommandResult {
-  loop_refusal(List.filled_by(sites, site => "{name}-{site}").join(" -> "))
+// The refusal that names the whole of this ring.
+fn ring_refusal(ring: Ring) -> CommandResult {
+  loop_refusal(List.filled_by(ring.sites, site => "{ring.name}-{site}").join(" -> "))
 }
 
 test "a loop that can't be avoided exits with 3, and names its links" with scenarios {
@@ -30,26 +31,30 @@ test "a loop that can't be avoided exits with 3, and names its links" with scena
 }
 
 test "of two rings, the full one is named, whichever is written first" with scenarios {
-  (roomy, full) = (ring_lines("n", 4, 15), ring_lines("s", 4, 10))
+  roomy = Ring { name: "n", sites: 4, rate: 10, capacities: [15] }
+  full = Ring { name: "s", sites: 4, rate: 10, capacities: [10] }
+  upgraded = Ring { ..full, capacities: [11] }
   with_tool(() => {
-    expect run_command("-", input: hub_text([roomy, full])) == ring_refusal("s", 4)
-    expect run_command("-", input: hub_text([full, roomy])) == ring_refusal("s", 4)
-    expect run_command("-", input: hub_text([roomy, ring_lines("s", 4, 11)])).exit_code == 0
+    expect run_command("-", input: rings.text_of([roomy, full])) == ring_refusal(full)
+    expect run_command("-", input: rings.text_of([full, roomy])) == ring_refusal(full)
+    expect run_command("-", input: rings.text_of([roomy, upgraded])).exit_code == 0
   })
 }
 
 test "a full ring is named, with a link that leads nowhere or in many parts" with scenarios {
+  long = Ring { sites: 60, rate: 10, capacities: [10] }
+  shorter = Ring { ..long, sites: 30 }
   with_tool(() => {
-    with_spur = hub_text([ring_lines("s", 60, 10), dead_end])
-    expect run_command(each("-", "- --max-parts 10000"), input: with_spur) == ring_refusal("s", 60)
-    expect run_command("- --parts 256", input: hub_text([ring_lines("s", 30, 10)]))
-      == ring_refusal("s", 30)
+    expect run_command(each("-", "- --max-parts 10000"), input: long.text() + dead_end)
+      == ring_refusal(long)
+    expect run_command("- --parts 256", input: shorter.text()) == ring_refusal(shorter)
   })
 }
 
 test "a ring with room is served in halves, with a link that leads nowhere" with scenarios {
+  ring = Ring { sites: 4, rate: 10, capacities: [15] }
   with_tool(() => {
-    expect run_command("-", input: hub_text([ring_lines("s", 4, 15), dead_end])) == CommandResult {
+    expect run_command("-", input: ring.text() + dead_end) == CommandResult {
       exit_code: 0,
       stdout: heading(
         "Rate 10 from hub to 4 receivers, with 2 listed failures.",
