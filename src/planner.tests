@@ -103,9 +103,9 @@ test "a lane that no receiver depends on is dropped" {
 }
 
 test "a ring that has no room for another whole stream is served in halves" {
-  text = samples.ring_text.replace("rate 1", "rate 2").replace(" 1\n", " 3\n")
-  expect plan(map_file.parse(text)).parts == 2
-  expect plan(map_file.parse(text), max_parts: 1) fails :looped(_)
+  network = Ring { sites: 4, rate: 2, capacities: [3], way_in: 3 }.network()
+  expect plan(network).parts == 2
+  expect plan(network, max_parts: 1) fails :looped(_)
 }
 
 test "a ring that's four fifths full is served in quarters" {
@@ -120,9 +120,9 @@ test "a ring with any room to spare is served" {
 
 // The rate alone divides every capacity, but with its pilots it leaves a quarter of each unused.
 test "a ring is split further when it's the pilots that leave part of a lane" {
-  text = samples.ring_text.replace("rate 1", "rate 8").replace(" 1\n", " 16\n")
-  expect plan(Network { ..map_file.parse(text), pilots: 2 }).parts == 4
-  expect plan(Network { ..map_file.parse(text), pilots: 1 }) fails :looped(_)
+  network = Ring { sites: 4, rate: 8, capacities: [16], way_in: 16 }.network()
+  expect plan(Network { ..network, pilots: 2 }).parts == 4
+  expect plan(Network { ..network, pilots: 1 }) fails :looped(_)
 }
 
 // A ring that's full or has room. Some have a narrow way around their first link.

@@ -6,14 +6,21 @@ import ./network { Network }
 // capacities add up to just the rate.
 //
 // The ring s has the sites s0, s1 and so on. Its first two links are the ways in, s-near to s0 and
-// s-far to the site across from it. Then come s-0 from s0, s-1 from s1 and so on.
+// s-far. Then come s-0 from s0, s-1 from s1 and so on.
 pub data Ring {
   name: Text = "s",
   sites: Int,
   rate: Int,
-  capacities: List<Int>,   // Each site is joined to the next by one link of each.
-  bypass: List<Int> = [],  // The capacities of a chain of links that also leads from s0 to s1.
+  // Each site is joined to the next by one link of each of these.
+  capacities: List<Int>,
+  // The capacities of a chain of links that also leads from s0 to s1.
+  bypass: List<Int> = [],
+  // The capacity of each way in, if it isn't just the rate.
+  way_in: Int? = none,
 }
+
+// The ring of maps/one-way-ring.map. It's full, and each link is one lane.
+pub const one_lane_ring = Ring { sites: 4, rate: 1, capacities: [1] }
 
 pub fn Ring.network(self) -> Network { map_file.parse(@text()) }
 
@@ -28,9 +35,10 @@ pub fn text_of(rings: [Ring]) -> Text {
 }
 
 fn Ring.lines(self) -> Text {
+  way_in = @way_in else @rate
   var text = """
-    link {@name}-near hub -> {@name}0 {@rate}
-    link {@name}-far hub -> {@name}{@sites / 2} {@rate}
+    link {@name}-near hub -> {@name}0 {way_in}
+    link {@name}-far hub -> {@name}{@sites / 2} {way_in}
     fail {@name}-near
     fail {@name}-far
 

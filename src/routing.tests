@@ -2,7 +2,7 @@ import random
 import ./capacity
 import ./deadlock
 import ./map_file
-import ./rings { Ring }
+import ./rings { Ring, one_lane_ring }
 import ./samples
 import ./wiring { LaneId }
 
@@ -55,10 +55,11 @@ test "a failure that misses a route adds no other" {
 }
 
 test "a ring that would feed into itself is refused, unless it has a spare lane" {
-  expect route_all(map_file.parse(samples.ring_text), 1) fails Loop { links: [2, 3, 4, 5] }
+  var network = map_file.parse(samples.ring_text)
+  expect route_all(network, 1) fails Loop { links: [2, 3, 4, 5] }
 
-  wider = map_file.parse(samples.ring_text.replace("-> b 1", "-> b 2"))
-  expect_routed(wider, route_all(wider, 1))
+  network.links[2].capacity = 2  // This is ab, as that map's comment suggests.
+  expect_routed(network, route_all(network, 1))
 }
 
 // A one-way ring of four sites with two ways in, which can each fail, and up to two chords.
@@ -110,43 +111,27 @@ test "a small ring is refused only if no wiring exists" (seed: u32) {
 }
 
 test "a turn that would close a loop is given up for a longer way" {
-  bypass = "link long1 a -> far 1\nlink long2 far -> farther 1\nlink long3 farther -> b 1"
-  network = map_file.parse("{samples.ring_text}{bypass}")
+  network = Ring { ..one_lane_ring, bypass: [1, 1, 1] }.network()
   expect route_all(network, 1, max_retries: 0) fails Loop { .. }
   expect_routed(network, route_all(network, 1))
 }
 
-// A ring like the one in one-way-ring.map. The link from a to b has a bypass of this many links.
-fn ring_with_bypass(name: Str, bypass: Int) -> Text {
-  var text = "link {name}-to-a hub -> {name}a 1\nlink {name}-to-c hub -> {name}c 1\n"
-  text.add("fail {name}-to-a\nfail {name}-to-c\n")
-  for (from, to) in [("a", "b"), ("b", "c"), ("c", "d"), ("d", "a")] {
-    text.add("link {name}-{from}{to} {name}{from} -> {name}{to} 1\nreceiver {name}{from}\n")
-  }
-
-  for step in 0..bypass {
-    from = if step == 0 { "a" } else { "{step}" }
-    to = if step == bypass - 1 { "b" } else { "{step + 1}" }
-    text.add("link {name}-long{step} {name}{from} -> {name}{to} 1\n")
-  }
-
-  text
-}
-
-fn hub_with(rings: [Text]) -> Network { map_file.parse("source hub\nrate 1\n{rings.join("")}") }
-
 test "separate parts of a map don't use up each other's retries" {
-  rings = List.filled_by(5, ring => ring_with_bypass("r{ring}", 9))
-  expect route_all(hub_with(rings[..1]), 1, max_retries: 9) fails Loop { .. }
-  expect_routed(hub_with(rings[..1]), route_all(hub_with(rings[..1]), 1, max_retries: 10))
-  expect_routed(hub_with(rings), route_all(hub_with(rings), 1, max_retries: 10))
+  ring = Ring { ..one_lane_ring, bypass: List.filled(9, 1) }
+  one = ring.network()
+  expect route_all(one, 1, max_retries: 9) fails Loop { .. }
+  expect_routed(one, route_all(one, 1, max_retries: 10))
+
+  five = map_file.parse(rings.text_of(List.filled_by(5, at => Ring { ..ring, name: "r{at}" })))
+  expect_routed(five, route_all(five, 1, max_retries: 10))
 }
 
 test "the loop that's named is in the part of the map that has no wiring" {
-  network = hub_with([ring_with_bypass("open", 9), ring_with_bypass("shut", 0)])
+  open = Ring { ..one_lane_ring, name: "open", bypass: List.filled(9, 1) }
+  network = map_file.parse(rings.text_of([open, Ring { ..one_lane_ring, name: "shut" }]))
   _ = route_all(network, 1, max_retries: 10) catch found {
     expect found.links.map(link => network.links[link].name)
-      == ["shut-ab", "shut-bc", "shut-cd", "shut-da"]
+      == ["shut-0", "shut-1", "shut-2", "shut-3"]
     return
   }
 

@@ -128,23 +128,9 @@ test "a ring with room is served in halves, with a link that leads nowhere" with
 
 // Left to itself, the program serves this ring in halves.
 test "a stream isn't split further for a loop, if its parts are fixed" with scenarios {
-  map = """
-    source hub
-    rate 2
-    receiver a b c d
-    link to-a hub -> a 2
-    link to-c hub -> c 2
-    link ab a -> b 3
-    link bc b -> c 3
-    link cd c -> d 3
-    link da d -> a 3
-    fail to-a
-    fail to-c
-    """
-
+  ring = Ring { sites: 4, rate: 2, capacities: [3] }
   with_tool(() => {
-    expect run_command("- --parts 1", input: map) == run_command("-", input: ring_text)
-    expect run_command("- --parts 1", input: map).exit_code == 3
-    expect run_command("- --parts 2", input: map) == run_command("-", input: map)
+    expect run_command("- --parts 1", input: ring.text()) == ring_refusal(ring)
+    expect run_command("- --parts 2", input: ring.text()) == run_command("-", input: ring.text())
   })
 }
