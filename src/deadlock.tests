@@ -1,34 +1,10 @@
-import random
 import ./capacity
 import ./map_file
-import ./network { Link }
 import ./rings { Ring }
 import ./samples
 
-// A ring of up to 6 sites that's full or nearly so, with a few more links, some of which may fail.
-fn random_ring(seed: u32) -> Network {
-  var rng = random.new(seed)
-  sites = rng.between(4, 6)
-  capacities: List<Int> = if rng.chance(0.7) { [4] } else { [1, 3] }
-  var network = Ring { sites, rate: 4, capacities }.network()
-  for edit link in network.links {
-    if rng.chance(0.2) { link.capacity += rng.between(1, 4) }
-  }
-
-  for extra in 0..rng.below(4) {
-    [from, to] = rng.sample(network.receivers + [network.source], 2) else panic("there are two")
-    id = network.links.size
-    network.links.push(Link { name: "x{extra}", from, to, capacity: rng.between(1, 4) })
-    if rng.chance(0.3) { network.cases[rng.between(1, 2)].failed.push(id) }
-    if rng.chance(0.3) { network.cases.push(Case { failed: [id, rng.below(2)] }) }
-  }
-
-  network.receivers.retain(_ => rng.chance(0.9))
-  network
-}
-
 test "a loop is found only if the search finds no wiring, in those parts or fewer" (seed: u32) {
-  network = random_ring(seed)
+  network = rings.random_uneven(seed)
   found = find(network, 8) else return
   for parts in [1, 2, 4, 8] {
     if not capacity.lane_shortages(network, parts).is_empty() { continue }

@@ -1,6 +1,5 @@
 import random
 import ./map_file
-import ./network { Link }
 import ./rings { Ring }
 import ./samples { terms }
 
@@ -125,18 +124,10 @@ test "a ring is split further when it's the pilots that leave part of a lane" {
   expect plan(Network { ..network, pilots: 1 }) fails :looped(_)
 }
 
-// A ring that's full or has room. Some have a narrow way around their first link.
-fn random_bypassed_ring(name: Str, edit rng: random.Rng) -> Ring {
-  sites = rng.between(4, 5)
-  capacity = rng.choice([10, 10, 11, 13, 15]) else 10
-  bypass: List<Int> = if rng.chance(0.5) { [10, rng.between(1, 4)] } else { [] }
-  Ring { name, sites, rate: 10, capacities: [capacity], bypass }
-}
-
 test "of several rings, the one that's named is refused on its own too" (seed: u32) {
   var rng = random.new(seed), by_name = Map<Text, Ring>()
   for ring in 0..rng.between(2, 3) {
-    by_name["r{ring}"] = random_bypassed_ring("r{ring}", edit rng)
+    by_name["r{ring}"] = rings.random_bypassed("r{ring}", edit rng)
   }
 
   network = map_file.parse(rings.text_of(by_name.values()))
@@ -149,27 +140,13 @@ test "of several rings, the one that's named is refused on its own too" (seed: u
   }
 }
 
-// Links that are no help to a ring. Some lead nowhere, come from nowhere, or only lead back.
-fn with_unused_links(take network: Network, edit rng: random.Rng) -> Network {
-  (rock, reef) = (network.sites.size, network.sites.size + 1)
-  network.sites.append(["rock", "reef"])
-  site = rng.choice(network.receivers) else panic("a ring has receivers")
-  ends = [(site, rock), (rock, site), (rock, reef), (reef, rock), (site, network.source)]
-  for (from, to) in rng.sample(ends, rng.between(0, ends.size)) {
-    capacity = rng.between(1, 2 * network.rate)
-    network.links.push(Link { name: "unused{from}-{to}", from, to, capacity })
-  }
-
-  network
-}
-
 // A search of such a ring would take far longer than a test is allowed.
 test "a full ring is refused promptly, whatever its size, parts and unused links" (seed: u32) {
   var rng = random.new(seed)
   (sites, rate) = (rng.between(4, 60), rng.between(2, 256))
   share = rng.between(1, rate - 1)
   capacities: List<Int> = if rng.chance(0.5) { [rate] } else { [share, rate - share] }
-  network = with_unused_links(Ring { sites, rate, capacities }.network(), edit rng)
+  network = rings.with_unused_links(Ring { sites, rate, capacities }.network(), edit rng)
   max_parts = each(256, 10_000, 4_294_967_295)
   fixed_parts: PartCount? = if rng.chance(0.3) { 256 / rate * rate } else { none }
   _ = plan(network, max_parts, fixed_parts: fixed_parts) catch refusal {

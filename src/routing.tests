@@ -1,4 +1,3 @@
-import random
 import ./capacity
 import ./deadlock
 import ./map_file
@@ -62,24 +61,6 @@ test "a ring that would feed into itself is refused, unless it has a spare lane"
   expect_routed(network, route_all(network, 1))
 }
 
-// A one-way ring of four sites with two ways in, which can each fail, and up to two chords.
-fn random_ring(seed: u32) -> Network {
-  var rng = random.new(seed), text = "source hub\nrate 1\nfail in0\nfail in1\n"
-  text.add("link in0 hub -> s0 1\nlink in1 hub -> s{rng.between(1, 3)} 1\n")
-  for site in 0..4 {
-    text.add("link ring{site} s{site} -> s{(site + 1) % 4} 1\n")
-    if site == 3 or rng.chance(0.9) { text.add("receiver s{site}\n") }
-  }
-
-  for chord in 0..rng.between(0, 2) {
-    from = rng.below(4)
-    text.add("link chord{chord} s{from} -> s{(from + rng.between(1, 3)) % 4} 1\n")
-    if rng.chance(0.5) { text.add("fail chord{chord} in{rng.below(2)}\n") }
-  }
-
-  map_file.parse(text)
-}
-
 // Whether the rest of the links can follow `order` so that, when each sends once in its turn, every
 // receiver hears in every case. With one lane on each link, that's when a wiring exists.
 fn has_sending_order(network: Network, order: [LinkId]) -> Bool {
@@ -101,7 +82,7 @@ fn has_sending_order(network: Network, order: [LinkId]) -> Bool {
 }
 
 test "a small ring is refused only if no wiring exists" (seed: u32) {
-  network = random_ring(seed)
+  network = rings.random_one_lane(seed)
   if has_sending_order(network, [0, 1]) {
     expect_routed(network, route_all(network, 1, max_retries: 100))
     expect deadlock.find(network, each(1, 2, 256)) is none
