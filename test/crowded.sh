@@ -2,6 +2,7 @@
 # Takes the built program, $PROGRAM, from a map to the refusal for running out of byte values.
 # That needs thousands of cases, which is too slow for the unoptimized tests.
 set -e
+. "$(dirname "$0")/helpers.sh"
 
 # Prints a map of $1 parallel links of capacity 1, for rate $2. Any $2 of them may be all that's left.
 parallel_links() {
@@ -21,12 +22,12 @@ parallel_links() {
 
 echo "any 7 of 14 links are enough, though 1,716 failures share each lane"
 parallel_links 14 7 > roomy.map
-"$PROGRAM" roomy.map --listed-only > out
-[ "$(sed -n '/^Sample of/,$p' out | grep -c ' 1/1 ')" = 3433 ]
+expect_exit 0 roomy.map --listed-only
+expect_exact 3433 1
 
 echo "so are any 8 or more of them, which are the 6,475 partial failures"
-"$PROGRAM" roomy.map > out
-[ "$(sed -n '/^Sample of/,$p' out | grep -c ' 1/1 ')" = 9908 ]
+expect_exit 0 roomy.map
+expect_exact 9908 1
 
 # A link works in 6,435 of the 12,870 failures. A Reed-Solomon code would serve this map, so if the
 # search ever finds a design for it, give this test more links.
@@ -37,9 +38,7 @@ parallel_links 16 8 > crowded.map
 expect_crowded() {
   pairs=$1
   shift
-  code=0
-  "$PROGRAM" crowded.map "$@" > out 2> err || code=$?
-  [ "$code" = 3 ] || { echo "expected exit code 3, but got $code"; exit 1; }
+  expect_exit 3 crowded.map "$@"
   [ ! -s out ]
   diff - err <<END
 cablecut: no design found: the capacity is there, but no byte multipliers were found

@@ -1,6 +1,7 @@
 #!/bin/sh
 # Runs the built program, $PROGRAM, on maps and a sample that are well beyond a small network's.
 set -e
+. "$(dirname "$0")/helpers.sh"
 
 # Prints a grid of $1 by $1 sites that wraps around, with two-way cables of capacity $3, for rate $2.
 # Every third site is a receiver, and any one cable may be cut. That's three cases for each cable,
@@ -23,30 +24,22 @@ grid() {
     }'
 }
 
-# Checks that the file out has $1 cases in which all $2 receivers were exact.
-expect_exact() {
-  exact=$(sed -n '/^Sample of/,$p' out | grep -c " $2/$2 ")
-  [ "$exact" = "$1" ] || { echo "expected $1 exact cases, but got $exact"; exit 1; }
-}
-
 echo "100 sites, 400 links, 33 receivers and 200 failures, with no capacity to spare"
 grid 10 30 10 > grid.map
-"$PROGRAM" grid.map > out
+expect_exit 0 grid.map
 expect_exact 601 33
 
 echo "the same map gives the same design"
 "$PROGRAM" grid.map | cmp - out
 
 echo "it can also go in ten times as many parts"
-"$PROGRAM" grid.map --parts 30 > out
+expect_exit 0 grid.map --parts 30
 grep -q 'parts x1 to x30\.' out
 expect_exact 601 33
 
 echo "one unit more is refused"
 grid 10 31 10 > over.map
-code=0
-"$PROGRAM" over.map > out 2> err || code=$?
-[ "$code" = 1 ]
+expect_exit 1 over.map
 [ ! -s out ]
 grep -qxF '  s1, fail l0-1 l1-0: at most 30, through l0-10 (10), l0-9 (10), l0-90 (10)' err
 
@@ -55,7 +48,7 @@ echo "a stream that has to go in 201 parts"
   printf 'source a\nrate 201\nreceiver b\nfail one\nfail two\nfail three\n'
   printf 'link one a -> b 100\nlink two a -> b 101\nlink three a -> b 101\n'
 } > fine.map
-"$PROGRAM" fine.map > out
+expect_exit 0 fine.map
 grep -q 'parts x1 to x201' out
 expect_exact 4 1
 
@@ -67,7 +60,7 @@ echo "eight trenches of 10 links, the most that a failure may have, which all me
   done
   for trench in $(seq 8); do echo fail $(seq -f "t$trench-%g" 10); done
 } > trenches.map
-"$PROGRAM" trenches.map > out
+expect_exit 0 trenches.map
 grep -q 'with 8 listed failures and 8,176 partial failures' out
 expect_exact 8185 1
 

@@ -1,6 +1,8 @@
 #!/bin/sh
 # Runs the built program, $PROGRAM, with pilots on many cases, many parts and many frames.
 set -e
+. "$(dirname "$0")/helpers.sh"
+time_limit=60
 
 # Prints a ring of 20 sites and 45 two-way cables, of which any two may be cut.
 mesh() {
@@ -28,8 +30,8 @@ mesh() {
 
 echo "19 receivers find their tables in 9,046 cases, and a cut costs each at most two frames"
 mesh > mesh.map
-timeout 60 "$PROGRAM" mesh.map --pilots 10 --cut out0,back0,out1 --at 2202 > out
-[ "$(sed -n '/^Sample of/,$p' out | grep -c ' 19/19 ')" = 9046 ]
+expect_exit 0 mesh.map --pilots 10 --cut out0,back0,out1 --at 2202
+expect_exact 9046 19
 [ "$(grep -cE ': 163[789]/1639 frames, ends on the table of case' out)" = 19 ]
 
 echo "a stream in 256 parts, cut among its pilots"
@@ -38,14 +40,14 @@ echo "a stream in 256 parts, cut among its pilots"
   printf 'link one a -> b 127\nlink two a -> b 129\nlink three a -> b 129\n'
 } > fine.map
 head -c 1000000 /dev/urandom > feed
-timeout 60 "$PROGRAM" fine.map --pilots 1 --sample feed --cut one --at 2600 > out
+expect_exit 0 fine.map --pilots 1 --sample feed --cut one --at 2600
 grep -q '^A frame is 256 pilot rounds and 256 feed rounds\.' out
 grep -qE '^  b: 1[456]/16 frames, ends on the table of case 1$' out
 
 echo "a sample of 100 MB, in the shortest frames and in the longest"
 printf 'source a\nrate 1\nreceiver b\nlink one a -> b 2\n' > single.map
 head -c 100000001 /dev/urandom > feed
-timeout 60 "$PROGRAM" single.map --pilots 1 --sample feed --cut one --at 100000002 > out
+expect_exit 0 single.map --pilots 1 --sample feed --cut one --at 100000002
 [ "$(tail -n 1 out)" = '  b: 50000000/100000001 frames, ends with no table' ]
-timeout 60 "$PROGRAM" single.map --pilots 1000000 --sample feed --cut one --at 100000103 > out
+expect_exit 0 single.map --pilots 1000000 --sample feed --cut one --at 100000103
 [ "$(tail -n 1 out)" = '  b: 100/101 frames, ends with no table' ]

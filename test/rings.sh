@@ -1,6 +1,8 @@
 #!/bin/sh
 # Runs the built program, $PROGRAM, on full one-way rings, which have to be refused within seconds.
 set -e
+. "$(dirname "$0")/helpers.sh"
+time_limit=10
 
 # Prints a map for rate $2, of a ring of $1 receivers with two ways in, which can each fail. Each
 # site is joined to the next by a link of each capacity that follows.
@@ -21,9 +23,7 @@ ring() {
 expect_lap() {
   lap=$(seq -s ' -> ' -f "l%g-$2" 0 $(($1 - 1)))
   shift 2
-  code=0
-  timeout 10 "$PROGRAM" ring.map "$@" > out 2> err || code=$?
-  [ "$code" = 3 ] || { echo "expected exit code 3, but got $code: $(cat err)"; exit 1; }
+  expect_exit 3 ring.map "$@"
   grep -qxF "  around the loop $lap" err
 }
 

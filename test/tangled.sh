@@ -1,6 +1,7 @@
 #!/bin/sh
 # Runs the built program, $PROGRAM, on two-way cables whose routes are hard to keep out of loops.
 set -e
+. "$(dirname "$0")/helpers.sh"
 
 # A search for the worst case found this region, whose routes are laid again about 1,600 times. Each
 # cable is two sites and a capacity, and site 0 is the source. The order of both lists matters.
@@ -34,6 +35,6 @@ regions() {
 
 echo "seven regions that can each be served are served together, in the fewest parts"
 regions 7 > regions.map
-"$PROGRAM" regions.map > out
+expect_exit 0 regions.map
 grep -q 'parts x1 to x2\.' out
-[ "$(sed -n '/^Sample of/,$p' out | grep -c ' 147/147 ')" = 1051 ]
+expect_exact 1051 147

@@ -2,18 +2,8 @@
 # Runs the built program, $PROGRAM, on links of uneven sizes that have little or nothing to spare.
 # The stream then has to go in many parts, and an answer still has to come promptly.
 set -e
-
-# Runs the program, saves what it prints in the files out and err, and checks its exit code.
-expect_exit() {
-  expected_code=$1
-  shift
-  code=0
-  timeout 60 "$PROGRAM" "$@" > out 2> err || code=$?
-  if [ "$code" != "$expected_code" ]; then
-    echo "$*: expected exit code $expected_code, but got $code: $(cat err)"
-    exit 1
-  fi
-}
+. "$(dirname "$0")/helpers.sh"
+time_limit=60
 
 # Prints a map for rate $1, of three parallel links of which any one may be cut.
 three_links() {
