@@ -1,5 +1,5 @@
 #!/bin/sh
-# Runs the built program, $PROGRAM, on full one-way rings, which have to be refused within seconds.
+# Runs the built program, $PROGRAM, on one-way rings. A full one has to be refused within seconds.
 set -e
 . "$(dirname "$0")/helpers.sh"
 time_limit=10
@@ -24,6 +24,7 @@ expect_lap() {
   lap=$(seq -s ' -> ' -f "l%g-$2" 0 $(($1 - 1)))
   shift 2
   expect_exit 3 ring.map "$@"
+  grep -q 'would feed into itself' err
   grep -qxF "  around the loop $lap" err
 }
 
@@ -40,3 +41,9 @@ expect_lap 30 10 --parts 256
 echo "30 sites on links that need 255 parts"
 ring 30 255 127 128 > ring.map
 expect_lap 30 127
+
+echo "a nearly full ring is accepted, and its delay is shown"
+time_limit=60
+ring 8 9953 10000 > ring.map
+expect_exit 0 ring.map
+[ "$(sed -n 4p out)" = 'A round takes at most 2,052 hops.' ]

@@ -47,32 +47,3 @@ done
 echo "the last of those needs 181 parts, and with 180 the links are named"
 expect_exit 3 fixed.map --pilots 120 --parts 180
 grep -qxF '  b, no failure: 179 lanes, through one (155), two (622)' err
-
-# Prints a map for rate $2, of a one-way ring of $1 receivers with two ways in, which can each fail.
-# Each site is joined to the next by two links, of $3 and $4.
-ring() {
-  printf 'source hub\nrate %s\nfail near\nfail far\n' "$2"
-  printf 'link near hub -> s0 %s\nlink far hub -> s%s %s\n' "$2" $(($1 / 2)) "$2"
-  for site in $(seq 0 $(($1 - 1))); do
-    echo "receiver s$site"
-    echo "link a$site s$site -> s$(((site + 1) % $1)) $3"
-    echo "link b$site s$site -> s$(((site + 1) % $1)) $4"
-  done
-}
-
-echo "a full ring is refused promptly, though its stream goes in many parts"
-ring 10 255 127 128 > ring.map
-expect_exit 3 ring.map
-grep -q 'would feed into itself' err
-
-echo "a nearly full ring is accepted, and its delay is shown"
-{
-  printf 'source hub\nrate 9953\nfail near\nfail far\n'
-  printf 'link near hub -> s0 9953\nlink far hub -> s4 9953\n'
-  for site in $(seq 0 7); do
-    echo "receiver s$site"
-    echo "link l$site s$site -> s$(((site + 1) % 8)) 10000"
-  done
-} > slow.map
-expect_exit 0 slow.map
-[ "$(sed -n 4p out)" = 'A round takes at most 2,052 hops.' ]
