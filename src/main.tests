@@ -31,6 +31,72 @@ test "a map comes from a file or from standard input" with scenarios {
   })
 }
 
+test "a map may come in any order, with comments, tabs, CR LF and accents" with scenarios {
+  map = "# Either cable may be cut.\r\nfail east\r\nfail west  # the older one\r\n\r\n"
+    + "link east\thub -> Tórshavn 10\r\nlink west\thub -> Tórshavn 15\r\n"
+    + "receiver Tórshavn\r\nrate 10\r\nsource hub"
+
+  with_tool(() => {
+    write_file("faroes.map", map)
+    expect run_command("faroes.map") == CommandResult {
+      exit_code: 0,
+      stdout: heading(
+        "Rate 10 from hub to 1 receiver, with 2 listed failures.",
+        parts: 1,
+        hops: "1 hop",
+      ) + """
+        Relay rules, the same in every case
+          relay   load  lane    sends
+          hub    10/10  east.1  = x1
+                 10/15  west.1  = x1
+
+        Decoding at Tórshavn
+          cases 0, 2
+            x1 = east.1
+          case 1
+            x1 = west.1
+
+        Sample of 65,536 bytes, pushed through each case
+          case  dark lanes  receivers exact  failure
+             0           0              1/1  no failure
+             1           1              1/1  fail east
+             2           1              1/1  fail west
+
+        """,
+    }
+  })
+}
+
+test "a map that's missing or has a mistake exits with 2" with scenarios {
+  with_tool(() => {
+    expect run_command("x")
+      == CommandResult { exit_code: 2, stderr: "cablecut: \"x\": no such file or folder\n" }
+
+    write_file("bad.map", "rate 1\nrate 2\n")
+    expect run_command("bad.map")
+      == CommandResult { exit_code: 2, stderr: "cablecut: bad.map:2: there's already a rate\n" }
+    expect run_command("-")
+      == CommandResult { exit_code: 2, stderr: "cablecut: -: the map has no source\n" }
+  })
+}
+
+test "a name that's unknown, or only looks like another, is shown with its line" with scenarios {
+  start = "source hub\nrate 10\nreceiver skye\n"
+  with_tool(() => {
+    write_file("bad.map", "{start}\nfail a deep\nlink a hub -> skye 10\n")
+    expect run_command("bad.map") == CommandResult {
+      exit_code: 2,
+      stderr: "cablecut: bad.map:5: deep isn't the name of a link\n",
+    }
+
+    links = "link out hub -> reef 10\nlink back reef\u{a0} -> skye 10\n"
+    expect run_command("-", input: start + links) == CommandResult {
+      exit_code: 2,
+      stderr: "cablecut: -:5: reef\u{a0} looks like a name on line 4, but its characters differ\n",
+    }
+  })
+}
+
 test "a sample is pushed through each case" with scenarios {
   with_tool(() => {
     write_file("feed", "live from the harbour")
@@ -90,19 +156,6 @@ test "one partial failure, one hop and one byte are each in the singular" with s
 
           """,
       }
-  })
-}
-
-test "a map that's missing or has a mistake exits with 2" with scenarios {
-  with_tool(() => {
-    expect run_command("x")
-      == CommandResult { exit_code: 2, stderr: "cablecut: \"x\": no such file or folder\n" }
-
-    write_file("bad.map", "rate 1\nrate 2\n")
-    expect run_command("bad.map")
-      == CommandResult { exit_code: 2, stderr: "cablecut: bad.map:2: there's already a rate\n" }
-    expect run_command("-")
-      == CommandResult { exit_code: 2, stderr: "cablecut: -: the map has no source\n" }
   })
 }
 

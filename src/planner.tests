@@ -158,15 +158,6 @@ test "a full ring is refused promptly, whatever its size, parts and unused links
   panic("a full ring has no design")
 }
 
-// Only the spur has capacity that whole lanes leave unused, and that's what gets four parts tried.
-test "a link that leads nowhere can be why a design is found" {
-  var text = "source hub\nrate 20\nreceiver s1 s3 s6 s0 s7 s2 s5\n"
-  text.add("link in6 hub -> s6 10\nlink in3 hub -> s3 20\nlink in1 hub -> s1 20\n")
-  for site in 0..8 { text.add("link l{site} s{site} -> s{(site + 1) % 8} 20\n") }
-  text.add("link chord s1 -> s6 10\nfail in6\nfail in3 chord\nfail in1\n")
-  expect plan(map_file.parse("{text}link spur s0 -> rock 7")).parts == 4
-}
-
 // The ring needs two parts, and in those the byte values run out on the link from the reef.
 test "a loop that more parts got round isn't named when something else is in the way" {
   names = List.filled_by(9, link => "c{link}")

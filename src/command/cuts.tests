@@ -120,6 +120,43 @@ test "a rehearsed cut ends the output, and changes nothing before it" with scena
   })
 }
 
+test "a cut that isn't a case may leave a receiver with no frames" with scenarios {
+  map = "source hub\nrate 10\nreceiver skye lewis\nlink a hub -> skye 11\nlink b skye -> lewis 11\n"
+  with_tool(() => {
+    expect run_command("- --pilots 10 --cut b", input: map) == CommandResult {
+      exit_code: 0,
+      stdout: heading(
+        "Rate 10 from hub to 2 receivers, with 0 listed failures.",
+        parts: 1,
+        hops: "2 hops",
+        frame: "1 pilot round and 10 feed rounds",
+      ) + """
+        Relay rules, the same in every case
+          relay   load  lane  sends
+          hub    11/11  a.1   = x1
+          skye   11/11  b.1   = a.1
+
+        Decoding at skye
+          case 0
+            x1 = a.1
+
+        Decoding at lewis
+          case 0
+            x1 = b.1
+
+        Sample of 65,536 bytes, pushed through each case
+          case  dark lanes  receivers exact  failure
+             0           0              2/2  no failure
+
+        Cut of b from round 1
+          skye: 6554/6554 frames, ends on the table of case 0
+          lewis: 0/6554 frames, ends with no table
+
+        """,
+    }
+  })
+}
+
 test "a cut may fall between two pilots" with scenarios {
   map = "source hub\nrate 18\nreceiver skye\nlink a hub -> skye 10\nlink b hub -> skye 10\n"
   with_tool(() => {

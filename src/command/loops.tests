@@ -6,6 +6,7 @@ import ../samples { ring_text }
 import ./expected { heading }
 
 const dead_end = "link spur s0 -> rock 7\n"
+const chord_and_spur_tables: Str = embed "golden/chord-and-spur.txt"
 
 fn loop_refusal(lap: Str) -> CommandResult {
   CommandResult {
@@ -123,6 +124,37 @@ test "a ring with room is served in halves, with a link that leads nowhere" with
 
         """,
     }
+  })
+}
+
+// Only the spur has capacity that whole lanes leave unused, and that's what gets four parts tried.
+// It has three uneven ways in, so it isn't a Ring.
+test "a link that leads nowhere can be why a design is found" with scenarios {
+  map = """
+    source hub
+    rate 20
+    receiver s1 s3 s6 s0 s7 s2 s5
+    link in6 hub -> s6 10
+    link in3 hub -> s3 20
+    link in1 hub -> s1 20
+    link l0 s0 -> s1 20
+    link l1 s1 -> s2 20
+    link l2 s2 -> s3 20
+    link l3 s3 -> s4 20
+    link l4 s4 -> s5 20
+    link l5 s5 -> s6 20
+    link l6 s6 -> s7 20
+    link l7 s7 -> s0 20
+    link chord s1 -> s6 10
+    link spur s0 -> rock 7
+    fail in6
+    fail in3 chord
+    fail in1
+    """
+
+  with_tool(() => {
+    expect run_command("-", input: map)
+      == CommandResult { exit_code: 0, stdout: chord_and_spur_tables }
   })
 }
 

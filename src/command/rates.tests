@@ -258,6 +258,20 @@ test "a stream that needs too many parts exits with 3, and a rate is offered" wi
   })
 }
 
+test "the limit is 256 parts by default" with scenarios {
+  with_tool(() => {
+    expect run_command("-", input: trunk_text.replace("800", "777")) == CommandResult {
+      exit_code: 3,
+      stderr: """
+        cablecut: no design found: the capacity is there, but the stream would need more than 256 parts
+          Rate 776 is the highest that doesn't.
+          --max-parts raises the limit, but the tables, the memory and the time grow steeply.
+
+        """,
+    }
+  })
+}
+
 test "a rate that's offered isn't refused for capacity or lanes, with the same options" (seed: u32)
     with scenarios {
   var rng = random.new(seed)
