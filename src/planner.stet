@@ -1,14 +1,14 @@
 // Takes a network to an accepted design, or to the reason why there's none.
 import ./capacity { Bottleneck, LaneShortage }
 import ./check
+import ./compaction
 import ./deadlock
-import ./design { Decoder, Design, Rule, Signal, Table, Term }
-import ./multipliers { Crowded, Solution }
+import ./design { Design }
+import ./multipliers { Crowded }
 import ./network { Amount, Case, Network }
 import ./partial
 import ./promises
 import ./routing { Loop }
-import ./wiring { LaneId }
 
 // A rate is offered only with pilots, since it can otherwise be read off a bottleneck. If the
 // parts are fixed, it's the highest that fits in those.
@@ -180,60 +180,5 @@ fn search(network: Network, cases: [Case], parts: Size, max_retries: u16) -> Des
   retries = u16(min(max_retries, max_retried_paths / parts))
   routed = routing.route_all(network, parts, retries) catch found { fail Refusal.looped(found) }
   solution = multipliers.choose(network, cases, routed) catch found { fail Refusal.crowded(found) }
-  compact(parts, cases, routed.wiring.order(), solution)
-}
-
-// Keeps the lanes that some receiver depends on, and numbers them in the given order.
-fn compact(parts: Size, cases: [Case], order: [LaneId], solution: Solution) -> Design {
-  is_needed = needed_signals(parts, order, solution)
-  var numbers = Map.of_pairs(List.filled_by(parts, part => (Signal(part), Signal(part))))
-  var rules = List<Rule>()
-  for lane in order {
-    if not is_needed[parts + lane] { continue }
-    rule = solution.rules[lane]
-    numbers[parts + lane] = parts + rules.size
-    rules.push(Rule { link: rule.link, terms: renumber(rule.terms, numbers) })
-  }
-
-  decoders = solution.tables.map(tables => {
-    decoder_of(tables.map(table => Table { rows: table.rows.map(row => renumber(row, numbers)) }))
-  })
-
-  Design { parts, cases, rules, decoders }
-}
-
-// A lane isn't needed if every multiplier that it was given further on is zero.
-fn needed_signals(parts: Size, order: [LaneId], solution: Solution) -> List<Bool> {
-  var is_needed = List.filled(parts + solution.rules.size, false)
-  for tables in solution.tables {
-    for table in tables {
-      for row in table.rows {
-        for term in row { is_needed[term.signal] = true }
-      }
-    }
-  }
-
-  for lane in reverse order {
-    if not is_needed[parts + lane] { continue }
-    for term in solution.rules[lane].terms { is_needed[term.signal] = true }
-  }
-
-  is_needed
-}
-
-fn renumber(terms: [Term], numbers: Map<Signal, Signal>) -> List<Term> {
-  terms
-    .map(term => Term { ..term, signal: numbers.get(term.signal) else panic("it's needed") })
-    .sorted_by(term => term.signal)
-}
-
-// Cases whose tables are the same share one.
-fn decoder_of(tables: [Table]) -> Decoder {
-  var numbers = Map<Table, Size>(), table_for_case = List<Size>()
-  for table in tables {
-    next = numbers.size
-    table_for_case.push(numbers.get_or_insert(table, next))
-  }
-
-  Decoder { tables: numbers.keys(), table_for_case }
+  compaction.compact(parts, cases, routed.wiring.order(), solution)
 }

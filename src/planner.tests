@@ -1,7 +1,7 @@
 import random
 import ./map_file
 import ./rings { Ring }
-import ./samples { terms }
+import ./samples
 
 test "a map without loops is accepted exactly when it has the capacity" (seed: u32) {
   network = samples.random_network_and_pilots(seed, false)
@@ -83,22 +83,6 @@ test "six relays that are independent in pairs need multipliers above 1" {
 test "cases that are decoded alike share a table" {
   network = map_file.parse("{samples.butterfly_text}link spare hub -> far 1\nfail spare")
   expect plan(network).decoders.map(decoder => decoder.table_for_case) == [[0, 0], [0, 0]]
-}
-
-test "a lane that no receiver depends on is dropped" {
-  rules: List<Rule> = [
-    Rule { link: 0, terms: terms([(1, 3)]) },
-    Rule { link: 1, terms: terms([(1, 0)]) },
-    Rule { link: 2, terms: terms([(7, 0)]) },
-  ]
-
-  solution = Solution { rules, tables: [[Table { rows: [terms([(9, 1)])] }]] }
-  expect compact(1, [Case { failed: [] }], [1, 2, 0], solution) == Design {
-    parts: 1,
-    cases: [Case { failed: [] }],
-    rules: [Rule { link: 2, terms: terms([(7, 0)]) }, Rule { link: 0, terms: terms([(1, 1)]) }],
-    decoders: [Decoder { tables: [Table { rows: [terms([(9, 2)])] }], table_for_case: [0] }],
-  }
 }
 
 test "a ring that has no room for another whole stream is served in halves" {
