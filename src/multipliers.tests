@@ -47,7 +47,7 @@ test "later tries meet more conditions than the first can" {
 
 test "the butterfly needs nothing but exclusive or" {
   network = map_file.parse(samples.butterfly_text)
-  solution = choose(network, network.cases, route_all(network, 2))
+  solution = choose(network, network.cases, route_all(network, 2, max_retries: 0))
   expect solution.rules.all(rule => rule.terms.all(term => term.factor == 1))
   expect solution.rules.filter(rule => rule.terms.size > 1).map(rule => rule.link) == [6]
   expect solution.tables.map(tables => tables[0].rows.map(row => row.size)) == [[1, 2], [2, 1]]

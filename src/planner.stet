@@ -20,13 +20,17 @@ pub data TooFine { max_parts: PartLimit, highest_rate: Amount? }
 // The capacity is there, but not in whole lanes for the number of parts that was asked for.
 pub data TooFewLanes { parts: PartCount, shortages: List<LaneShortage> }
 
-// Only the first shows that no design exists. The others say where the search for one gave up.
+// These are in the order in which they're looked for. Only the first shows that no design exists in
+// any number of parts.
 pub type Refusal =
+  // These need no search.
   | over_capacity(OverCapacity)
   | too_few_lanes(TooFewLanes)
   | too_wide(Case)  // This failure has too many links to try every part of it.
   | too_fine(TooFine)
+  // A loop is either seen to be a deadlock, with no search, or is where a search gave up.
   | looped(Loop)
+  // This is always where a search gave up.
   | crowded(Crowded)
 
 // Tables and memory grow with the square of the number of parts, and time with its cube.
@@ -36,11 +40,18 @@ pub const default_max_parts: PartLimit = 256
 // A number of parts that may be asked for.
 pub type PartCount = Int where 1 <= it <= 256
 
+// The first tries, in the fewest parts and in twice as many, are thorough. Any later one is only
+// there to find a spare lane for a loop.
+const thorough_tries = 2
+
+// How often a thorough try may lay routes again, for the loops through any one link.
+pub const thorough_retries: u16 = 10_000
+
+// The same for a later try. Where a spare lane is what a loop needs, it's found almost at once.
+const spare_lane_retries: u16 = 30
+
 // Each retry lays a path for every part. This is the most that loops through one link may cost.
 const max_retried_paths = 100_000
-
-// Where a spare lane is what a loop needs, it's found almost at once.
-const spare_lane_retries: u16 = 30
 
 // A partial failure leaves all the capacity and the routes that its listed one does. So those are
 // worked out for the listed cases, and only the multipliers have to suit the partial ones too.
@@ -77,37 +88,13 @@ pub fn plan(
   claim if succeeds { promises.relays_use_what_arrives(network, result) }
   claim if succeeds { promises.receivers_use_what_arrives(network, result) }
 
-  bottlenecks = capacity.bottlenecks(network)
-  if not bottlenecks.is_empty() {
-    highest_rate = if network.pilots is none {
-      none
-    } else if fixed_parts is some(parts) {
-      capacity.highest_rate_in(network, parts)
-    } else {
-      capacity.highest_carried_rate(network)
-    }
-
-    fail Refusal.over_capacity(OverCapacity { bottlenecks, highest_rate, parts: fixed_parts })
-  }
-
-  if fixed_parts is some(parts) {
-    shortages = capacity.lane_shortages(network, parts)
-    if not shortages.is_empty() { fail Refusal.too_few_lanes(TooFewLanes { parts, shortages }) }
-  }
-
-  cases = if listed_only { copy network.cases } else { with_partial_failures(network.cases) }
-  design = if fixed_parts is some(parts) {
-    refuse_deadlock(network, parts)
-    search(network, cases, parts, routing.usual_retries)
-  } else {
-    parts = capacity.fewest_parts(network, max_parts) else {
-      highest_rate = capacity.highest_rate(network, max_parts)
-      fail Refusal.too_fine(TooFine { max_parts, highest_rate })
-    }
-
-    refuse_deadlock(network, most_parts(parts, max_parts))
-    search_from(network, cases, parts, max_parts)
-  }
+  // Each of these steps may refuse, and their order decides which refusal is given.
+  refuse_over_capacity(network, fixed_parts)
+  if fixed_parts is some(parts) { refuse_too_few_lanes(network, parts) }
+  cases = cases_to_survive(network, listed_only)
+  tries = parts_to_try(network, max_parts, fixed_parts)
+  refuse_deadlock(network, tries)
+  design = first_design(network, cases, tries)
 
   if not check.is_sound(network, design) { panic("the design that was found fails its check") }
   prove if not listed_only { promises.survives_partial_failures(network, design) } by {
@@ -117,59 +104,95 @@ pub fn plan(
   design
 }
 
-fn with_partial_failures(listed: [Case]) -> List<Case> {
-  if listed.first_where(case => case.failed.size > partial.max_links) is some(case) {
+fn refuse_over_capacity(network: Network, fixed_parts: PartCount?) {
+  bottlenecks = capacity.bottlenecks(network)
+  if bottlenecks.is_empty() { return }
+  highest_rate = if network.pilots is none {
+    none
+  } else if fixed_parts is some(parts) {
+    capacity.highest_rate_in(network, parts)
+  } else {
+    capacity.highest_carried_rate(network)
+  }
+
+  fail Refusal.over_capacity(OverCapacity { bottlenecks, highest_rate, parts: fixed_parts })
+}
+
+fn refuse_too_few_lanes(network: Network, parts: PartCount) {
+  shortages = capacity.lane_shortages(network, parts)
+  if not shortages.is_empty() { fail Refusal.too_few_lanes(TooFewLanes { parts, shortages }) }
+}
+
+fn cases_to_survive(network: Network, listed_only: Bool) -> List<Case> {
+  if listed_only { return network.cases }
+  if network.cases.first_where(case => case.failed.size > partial.max_links) is some(case) {
     fail Refusal.too_wide(case)
   }
 
-  partial.add_to(listed)
+  partial.add_to(network.cases)
 }
 
-// A search would meet such a loop again and again, until its retries ran out.
-fn refuse_deadlock(network: Network, parts: Size) {
-  if deadlock.find(network, parts) is some(found) { fail Refusal.looped(found) }
+// The number of parts for each try that the search may make. Lanes of half the size waste less of
+// each link, and give the search more to choose from, so each try has twice the parts of the last.
+fn parts_to_try(network: Network, max_parts: PartLimit, fixed_parts: PartCount?) -> List<Size> {
+  if fixed_parts is some(parts) { return [parts] }
+  var parts = capacity.fewest_parts(network, max_parts) else {
+    highest_rate = capacity.highest_rate(network, max_parts)
+    fail Refusal.too_fine(TooFine { max_parts, highest_rate })
+  }
+
+  var tries = List<Size>()
+  while parts <= max_parts {
+    tries.push(parts)
+    parts *= 2
+  }
+
+  tries
 }
 
-// As far as `search_from` could double the parts. A deadlock there rules out all of its tries.
-fn most_parts(fewest_parts: Size, max_parts: PartLimit) -> Size {
-  var parts = fewest_parts
-  while 2 * parts <= max_parts { parts *= 2 }
-  parts
+// A search would meet such a loop again and again, until its retries ran out. The parts of every
+// try divide those of the last, so a deadlock there rules them all out.
+fn refuse_deadlock(network: Network, tries: [Size]) {
+  most_parts = tries.last() else panic("there's always a try")
+  if deadlock.find(network, most_parts) is some(found) { fail Refusal.looped(found) }
 }
 
-// Lanes of half the size waste less of each link, and give the search more to choose from. If
-// they all fail, a loop gives way to the next reason, since smaller lanes may have got round it.
-fn search_from(
-  network: Network,
-  cases: [Case],
-  fewest_parts: Size,
-  max_parts: PartLimit,
-) -> Design {
+// Searches in each number of parts in turn, for as long as that's worthwhile.
+fn first_design(network: Network, cases: [Case], tries: [Size]) -> Design {
   claim never fails Refusal.over_capacity(_)
   claim never fails Refusal.too_few_lanes(_)
   claim if succeeds { result.cases == cases }
 
-  search(network, cases, fewest_parts, routing.usual_retries) catch first {
-    var reason = first, parts = 2 * fewest_parts, retries = routing.usual_retries
-    while parts <= max_parts {
-      return search(network, cases, parts, retries) catch refusal {
-        if reason is :looped(_) { reason = refusal }
-        if refusal is not :looped(found) or not is_rounded_near(network, found, parts) { break }
-        parts *= 2
-        retries = spare_lane_retries
-        continue
-      }
+  var refusals = List<Refusal>()
+  for done, parts in tries {
+    is_thorough = done < thorough_tries
+    if not is_thorough and not wants_spare_lane(network, refusals[done - 1], tries[done - 1]) {
+      break
     }
 
-    fail reason
+    retries = if is_thorough { thorough_retries } else { spare_lane_retries }
+    return search(network, cases, parts, retries) catch refusal {
+      refusals.push(refusal)
+      continue
+    }
   }
+
+  fail reason_to_give(refusals)
 }
 
-// Whether a site on the loop has a link with capacity left over that's too small for a lane. With
-// smaller lanes it would have a spare one, which is often all that a loop needs.
-fn is_rounded_near(network: Network, found: Loop, parts: Size) -> Bool {
+// Whether a loop was in the way, and one of its sites has a link with capacity left over that's too
+// small for a lane. With smaller lanes it would have a spare one, which is often all that it needs.
+fn wants_spare_lane(network: Network, refusal: Refusal, parts: Size) -> Bool {
+  :looped(found) = refusal else return false
   sites = Set.of(found.links.map(link => network.links[link].from))
   network.links.any(link => sites.has(link.from) and network.is_rounded(link, parts))
+}
+
+// A loop is given only if it stopped the last try, since smaller lanes may have got round an
+// earlier one. If the byte values ever ran out, the first time that they did is given instead.
+fn reason_to_give(refusals: [Refusal]) -> Refusal {
+  if refusals.first_where(refusal => refusal is :crowded(_)) is some(first) { return first }
+  refusals.last() else panic("there's always a try")
 }
 
 fn search(network: Network, cases: [Case], parts: Size, max_retries: u16) -> Design {

@@ -155,6 +155,23 @@ test "a loop that more parts got round isn't named when something else is in the
   expect plan(map_file.parse("{ring.text()}{reef}")) fails :crowded(_)
 }
 
+test "the reason that's given is the last loop, unless the byte values ever ran out" {
+  (early, late) = (Refusal.looped(Loop([0, 1])), Refusal.looped(Loop([2, 3])))
+  crowded = Refusal.crowded(Crowded { link: 4, frontiers: 300 })
+  crowded_again = Refusal.crowded(Crowded { link: 5, frontiers: 400 })
+  expect reason_to_give([early, late]) == late
+  expect reason_to_give([early, crowded]) == crowded
+  expect reason_to_give([crowded, late]) == crowded
+  expect reason_to_give([crowded, late, crowded_again]) == crowded
+}
+
+test "the parts double from the fewest up to the limit, unless they're fixed" {
+  network = samples.triple()
+  expect parts_to_try(network, 15, none) == [2, 4, 8]
+  expect parts_to_try(network, 16, none) == [2, 4, 8, 16]
+  expect parts_to_try(network, 16, 3) == [3]
+}
+
 // The stream needs two parts, and one failure has 11 links.
 fn wide_failure() -> Network {
   names = List.filled_by(11, link => "s{link}")

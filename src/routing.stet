@@ -19,14 +19,12 @@ pub data Loop { links: List<LinkId> }
 // A step from one lane to the next.
 data Turn { from: LaneId, to: LaneId }
 
-pub const usual_retries: u16 = 10_000
-
 // The network has to have the lanes for this many parts. It fails with the Loop that it met most
 // often, if it can't keep every mixture from feeding into itself.
 //
 // `max_retries` is for the loops through any one link, so that a hard part of the map doesn't use
 // up the tries that another part needs.
-pub fn route_all(network: Network, parts: Size, max_retries: u16 = usual_retries) -> Routing {
+pub fn route_all(network: Network, parts: Size, max_retries: u16) -> Routing {
   var routing = Routing { parts, wiring: Wiring(network, parts), routes: [] }
   var finder = Finder(network, parts)
   var waiting = Deque<(SiteId, Size)>()

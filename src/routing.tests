@@ -1,6 +1,7 @@
 import ./capacity
 import ./deadlock
 import ./map_file
+import ./planner { thorough_retries }
 import ./rings { Ring, one_lane_ring }
 import ./samples
 import ./wiring { LaneId }
@@ -39,26 +40,26 @@ fn expect_routed(network: Network, routing: Routing) {
 test "a map with the capacity and no loops is always routed" (seed: u32) {
   network = samples.within_capacity(samples.random_network(seed, false))
   parts = capacity.fewest_parts(network, network.rate) else panic("it has the capacity")
-  expect_routed(network, route_all(network, parts))
+  expect_routed(network, route_all(network, parts, thorough_retries))
 }
 
 test "the butterfly's receivers share the strait" {
-  routing = route_all(map_file.parse(samples.butterfly_text), 2)
+  routing = route_all(map_file.parse(samples.butterfly_text), 2, thorough_retries)
   expect routing.wiring.lanes.size == 9
   expect routing.wiring.lanes.filter(lane => lane.inputs.size > 1).map(lane => lane.link) == [6]
 }
 
 test "a failure that misses a route adds no other" {
   network = map_file.parse("{samples.butterfly_text}link spare hub -> far 1\nfail spare")
-  expect route_all(network, 2).routes.size == 2
+  expect route_all(network, 2, thorough_retries).routes.size == 2
 }
 
 test "a ring that would feed into itself is refused, unless it has a spare lane" {
   var network = map_file.parse(samples.ring_text)
-  expect route_all(network, 1) fails Loop { links: [2, 3, 4, 5] }
+  expect route_all(network, 1, thorough_retries) fails Loop { links: [2, 3, 4, 5] }
 
   network.links[2].capacity = 2  // This is ab, as that map's comment suggests.
-  expect_routed(network, route_all(network, 1))
+  expect_routed(network, route_all(network, 1, thorough_retries))
 }
 
 // Whether the rest of the links can follow `order` so that, when each sends once in its turn, every
@@ -94,7 +95,7 @@ test "a small ring is refused only if no wiring exists" (seed: u32) {
 test "a turn that would close a loop is given up for a longer way" {
   network = Ring { ..one_lane_ring, bypass: [1, 1, 1] }.network()
   expect route_all(network, 1, max_retries: 0) fails Loop { .. }
-  expect_routed(network, route_all(network, 1))
+  expect_routed(network, route_all(network, 1, thorough_retries))
 }
 
 test "separate parts of a map don't use up each other's retries" {
