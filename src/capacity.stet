@@ -6,51 +6,6 @@ import ./promises
 // In this case, all that reaches the receiver has to pass through these links, which are too small.
 pub data Bottleneck { receiver: SiteId, case: Case, links: List<LinkId>, capacity: Int }
 
-// The map asks for this receiver and case, the links add up to less than the rate with any pilots,
-// and there's no way around them.
-pub spec fn is_real(network: Network, bottleneck: Bottleneck) -> Bool {
-  network.receivers.has(bottleneck.receiver)
-    and network.cases.has(bottleneck.case)
-    and bottleneck.capacity
-      == bottleneck.links.sum(id => Int(network.links.get(id)?.capacity else 0))
-    and not promises.fits(network, network.rate, bottleneck.capacity)
-    and every path: [LinkId] {
-      if leads_to(network, bottleneck.case, path, bottleneck.receiver) {
-        any link in path { bottleneck.links.has(link) }
-      }
-    }
-}
-
-// The map asks for this receiver and case, the links hold the whole lanes that it says, those are
-// fewer than the parts, and there's no way around them.
-pub spec fn is_real_shortage(network: Network, parts: Int, shortage: LaneShortage) -> Bool {
-  network.receivers.has(shortage.receiver)
-    and network.cases.has(shortage.case)
-    and shortage.lanes == shortage.links.sum(id => whole_lanes(network, parts, id))
-    and shortage.lanes < parts
-    and every path: [LinkId] {
-      if leads_to(network, shortage.case, path, shortage.receiver) {
-        any link in path { shortage.links.has(link) }
-      }
-    }
-}
-
-// A lane is the size of one part, with its share of any pilots.
-spec fn whole_lanes(network: Network, parts: Int, id: Int) -> Int {
-  link = network.links.get(id) else return 0
-  n = network.pilots else return link.capacity * parts / network.rate
-  link.capacity * parts * n / (network.rate * (n + 1))
-}
-
-// Whether these links all work in this case, and lead from the source to the site.
-spec fn leads_to(network: Network, case: Case, path: [LinkId], site: SiteId) -> Bool {
-  id = path.last() else return site == network.source
-  link = network.links.get(id) else return false
-  link.to == site
-    and not case.failed.has(id)
-    and leads_to(network, case, path[..path.size - 1], link.from)
-}
-
 // In this case, all that reaches the receiver has to pass through these links, which hold fewer
 // whole lanes than there are parts. They may have the capacity all the same.
 pub data LaneShortage { receiver: SiteId, case: Case, links: List<LinkId>, lanes: Int }
@@ -245,6 +200,53 @@ fn crossing_links(network: Network, case: Case, is_near: [Bool]) -> List<LinkId>
   }
 
   links
+}
+
+// The rest of this file is for the claims. None of it runs.
+
+// The map asks for this receiver and case, the links add up to less than the rate with any pilots,
+// and there's no way around them.
+pub spec fn is_real(network: Network, bottleneck: Bottleneck) -> Bool {
+  network.receivers.has(bottleneck.receiver)
+    and network.cases.has(bottleneck.case)
+    and bottleneck.capacity
+      == bottleneck.links.sum(id => Int(network.links.get(id)?.capacity else 0))
+    and not promises.fits(network, network.rate, bottleneck.capacity)
+    and every path: [LinkId] {
+      if leads_to(network, bottleneck.case, path, bottleneck.receiver) {
+        any link in path { bottleneck.links.has(link) }
+      }
+    }
+}
+
+// The map asks for this receiver and case, the links hold the whole lanes that it says, those are
+// fewer than the parts, and there's no way around them.
+pub spec fn is_real_shortage(network: Network, parts: Int, shortage: LaneShortage) -> Bool {
+  network.receivers.has(shortage.receiver)
+    and network.cases.has(shortage.case)
+    and shortage.lanes == shortage.links.sum(id => whole_lanes(network, parts, id))
+    and shortage.lanes < parts
+    and every path: [LinkId] {
+      if leads_to(network, shortage.case, path, shortage.receiver) {
+        any link in path { shortage.links.has(link) }
+      }
+    }
+}
+
+// A lane is the size of one part, with its share of any pilots.
+spec fn whole_lanes(network: Network, parts: Int, id: Int) -> Int {
+  link = network.links.get(id) else return 0
+  n = network.pilots else return link.capacity * parts / network.rate
+  link.capacity * parts * n / (network.rate * (n + 1))
+}
+
+// Whether these links all work in this case, and lead from the source to the site.
+spec fn leads_to(network: Network, case: Case, path: [LinkId], site: SiteId) -> Bool {
+  id = path.last() else return site == network.source
+  link = network.links.get(id) else return false
+  link.to == site
+    and not case.failed.has(id)
+    and leads_to(network, case, path[..path.size - 1], link.from)
 }
 
 spec fn crosses(network: Network, case: Case, is_near: [Bool], id: Int) -> Bool {
