@@ -4,57 +4,52 @@ import ./network { Amount, Case, LinkId, Network, SiteId }
 import ./promises
 
 // In this case, all that reaches the receiver has to pass through these links, which are too small.
-pub data Bottleneck { receiver: SiteId, case: Case, links: List<LinkId>, capacity: Int }
+// Their total is a capacity or a number of whole lanes, whichever was measured.
+pub data Bottleneck { receiver: SiteId, case: Case, links: List<LinkId>, total: Int }
 
-// In this case, all that reaches the receiver has to pass through these links, which hold fewer
-// whole lanes than there are parts. They may have the capacity all the same.
-pub data LaneShortage { receiver: SiteId, case: Case, links: List<LinkId>, lanes: Int }
+// The size of each link, and how much each receiver needs, in the same unit.
+data Measure { sizes: List<u32>, needed: Int }
 
 // A maximum flow that fell short, and the sites to which it could still have sent more.
 data Shortfall { receiver: SiteId, case: Case, is_near: List<Bool> }
 
+// Capacities are whole, so they fall short of the demand just when they do of it rounded up.
+fn by_capacity(network: Network) -> Measure {
+  Measure { sizes: network.links.map(link => u32(link.capacity)), needed: network.load(1, 1) }
+}
+
+fn by_lanes(network: Network, parts: Size) -> Measure {
+  Measure { sizes: network.useful_lanes(parts), needed: parts }
+}
+
 // Returns a bottleneck for each receiver and case that's short of capacity. If a receiver is short
 // when nothing has failed, its other cases would add nothing, so they're left out.
 pub fn bottlenecks(network: Network) -> List<Bottleneck> {
-  claim every bottleneck in result { is_real(network, bottleneck) }
+  claim every bottleneck in result { lacks_capacity(network, bottleneck) }
 
-  // Capacities are whole, so they fall short of the demand just when they do of it rounded up.
-  needed = network.load(1, 1)
+  measure = by_capacity(network)
   var found = List<Bottleneck>()
-  for short in shortfalls(network, network.links.map(link => u32(link.capacity)), needed) {
-    bottleneck = bottleneck_at(network, short.receiver, short.case, short.is_near)
+  for short in shortfalls(network, measure) {
+    bottleneck = bottleneck_at(network, measure, short)
     found.push(bottleneck else panic("a maximum flow is as large as its minimum cut"))
   }
 
   found
 }
 
-// The highest rate, up to the network's own, that has no bottleneck. The first ones that are found
-// needn't include the narrowest, since a receiver that's always short has only one case listed.
-pub fn highest_carried_rate(network: Network) -> Amount? {
-  var slower = copy network
-  while bottlenecks(slower).map(found => found.capacity).min() is some(least) {
-    demand = slower.demand()
-    slower.rate =
-      try Amount.of(Int(i128(slower.rate) * least * demand.denominator / demand.numerator))
-  }
-
-  slower.rate
-}
-
-// Returns a shortage for each receiver and case that has too few whole lanes for this many parts.
-// As with bottlenecks, a receiver that's always short has only one case listed.
-pub fn lane_shortages(network: Network, parts: Size) -> List<LaneShortage> {
-  claim every shortage in result { is_real_shortage(network, parts, shortage) }
+// The same for each receiver and case that has too few whole lanes for this many parts. The links
+// may have the capacity all the same.
+pub fn lane_bottlenecks(network: Network, parts: Size) -> List<Bottleneck> {
+  claim every bottleneck in result { lacks_lanes(network, parts, bottleneck) }
 
   var arriving = List.filled(network.sites.size, List<LinkId>())
   for id, link in network.links { arriving[link.to].push(id) }
 
-  var found = List<LaneShortage>()
-  for short in shortfalls(network, network.useful_lanes(parts), parts) {
-    is_near = without_dead_ends(network, arriving, short)
-    shortage = shortage_at(network, parts, short.receiver, short.case, is_near)
-    found.push(shortage else panic("a maximum flow is as large as its minimum cut"))
+  measure = by_lanes(network, parts)
+  var found = List<Bottleneck>()
+  for short in shortfalls(network, measure) {
+    bottleneck = bottleneck_at(network, measure, without_dead_ends(network, arriving, short))
+    found.push(bottleneck else panic("a maximum flow is as large as its minimum cut"))
   }
 
   found
@@ -62,13 +57,13 @@ pub fn lane_shortages(network: Network, parts: Size) -> List<LaneShortage> {
 
 // A link that's too small for one lane stops a flow even if it's no way to the receiver. So that it
 // isn't blamed, this counts a site as near unless it leads to the receiver through far ones alone.
-fn without_dead_ends(network: Network, arriving: [List<LinkId>], short: Shortfall) -> List<Bool> {
+fn without_dead_ends(network: Network, arriving: [List<LinkId>], short: Shortfall) -> Shortfall {
   far = graph.reachable([short.receiver], site => {
     working = arriving[site].filter(id => not short.case.failed.has(id))
     working.map(id => network.links[id].from).filter(from => not short.is_near[from])
   })
 
-  List.filled_by(network.sites.size, site => not far.has(site))
+  Shortfall { ..short, is_near: List.filled_by(network.sites.size, site => not far.has(site)) }
 }
 
 // The fewest parts into which the stream can be split, so that whole lanes are enough in every
@@ -79,15 +74,28 @@ pub fn fewest_parts(network: Network, max_parts: Size) -> Size? {
   // Most numbers are ruled out by a cut that was too narrow for an earlier one, without any flows.
   var cuts = Set<List<LinkId>>()
   for parts in 1..=max_parts {
-    lanes = network.useful_lanes(parts)
-    if cuts.any(cut => cut.sum(link => Int(lanes[link])) < parts) { continue }
+    lanes = by_lanes(network, parts)
+    if cuts.any(cut => cut.sum(link => Int(lanes.sizes[link])) < parts) { continue }
 
-    found = shortfalls(network, lanes, parts)
+    found = shortfalls(network, lanes)
     if found.is_empty() { return parts }
     for short in found { cuts.add(crossing_links(network, short.case, short.is_near)) }
   }
 
   none
+}
+
+// The highest rate, up to the network's own, that has no bottleneck. The first ones that are found
+// needn't include the narrowest, since a receiver that's always short has only one case listed.
+pub fn highest_carried_rate(network: Network) -> Amount? {
+  var slower = copy network
+  while bottlenecks(slower).map(found => found.total).min() is some(least) {
+    demand = slower.demand()
+    slower.rate =
+      try Amount.of(Int(i128(slower.rate) * least * demand.denominator / demand.numerator))
+  }
+
+  slower.rate
 }
 
 // The highest rate that goes in at most `max_parts`. The network has to have the capacity for its
@@ -100,9 +108,7 @@ pub fn highest_rate(network: Network, max_parts: Size) -> Amount? {
 // The highest rate at which whole lanes are enough for exactly this many parts. They have to be too
 // few at the network's own rate. Lanes that are enough never add up to more than the capacity.
 pub fn highest_rate_in(network: Network, parts: Size) -> Amount? {
-  highest_lower_rate(network, slower => {
-    shortfalls(slower, slower.useful_lanes(parts), parts).is_empty()
-  })
+  highest_lower_rate(network, slower => shortfalls(slower, by_lanes(slower, parts)).is_empty())
 }
 
 // The highest rate below the network's own that passes the test, which every lower one has to pass.
@@ -116,20 +122,20 @@ fn highest_lower_rate(network: Network, passes: fn(Network) -> Bool) -> Amount? 
   Amount.of(fits)
 }
 
-fn shortfalls(network: Network, capacities: [u32], demand: Int) -> List<Shortfall> {
+fn shortfalls(network: Network, measure: Measure) -> List<Shortfall> {
   flows = network.flows()
   var found = List<Shortfall>()
   for receiver in network.receivers {
-    intact = flows.max_flow(network.source, receiver, capacities)
+    intact = flows.max_flow(network.source, receiver, measure.sizes)
     for case in network.cases {
       // A failure takes away no more than its links were carrying.
       lost = case.failed.sum(link => Int(intact.edge_flows[link]))
-      if intact.total - lost >= demand { continue }
+      if intact.total - lost >= measure.needed { continue }
 
-      var working = copy capacities
+      var working = copy measure.sizes
       for link in case.failed { working[link] = 0 }
       flow = flows.max_flow(network.source, receiver, working)
-      if flow.total >= demand { continue }
+      if flow.total >= measure.needed { continue }
 
       found.push(Shortfall { receiver, case, is_near: flow.is_source_side })
       if case.failed.is_empty() { break }
@@ -141,15 +147,19 @@ fn shortfalls(network: Network, capacities: [u32], demand: Int) -> List<Shortfal
 
 // Returns the working links that lead from the near sites to the others, if they're a bottleneck.
 // This takes nothing on trust from the search that proposed the near sites.
-fn bottleneck_at(network: Network, receiver: SiteId, case: Case, is_near: [Bool]) -> Bottleneck? {
-  claim if result is some(bottleneck) { is_real(network, bottleneck) }
+fn bottleneck_at(network: Network, measure: Measure, short: Shortfall) -> Bottleneck? {
+  claim if result is some(bottleneck) {
+    cuts_off(network, bottleneck)
+      and bottleneck.total == bottleneck.links.sum(id => Int(measure.sizes[id]))
+      and bottleneck.total < measure.needed
+  }
 
+  Shortfall { receiver, case, is_near } = short
   if not network.receivers.has(receiver) or not network.cases.has(case) { return none }
   if not is_near[network.source] or is_near[receiver] { return none }
   links = crossing_links(network, case, is_near)
-  capacity = links.sum(id => Int(network.links[id].capacity))
-  demand = network.demand()
-  if i128(capacity) * demand.denominator >= demand.numerator { return none }
+  total = links.sum(id => Int(measure.sizes[id]))
+  if total >= measure.needed { return none }
   prove every path: [LinkId] {
     if leads_to(network, case, path, receiver) {
       any link in path { links.has(link) }
@@ -158,34 +168,7 @@ fn bottleneck_at(network: Network, receiver: SiteId, case: Case, is_near: [Bool]
     path_crosses(network, case, is_near, path, receiver)
   }
 
-  Bottleneck { receiver, case, links, capacity }
-}
-
-// The same, if those links hold too few whole lanes for this many parts.
-fn shortage_at(
-  network: Network,
-  parts: Size,
-  receiver: SiteId,
-  case: Case,
-  is_near: [Bool],
-) -> LaneShortage? {
-  claim if result is some(shortage) { is_real_shortage(network, parts, shortage) }
-
-  if not network.receivers.has(receiver) or not network.cases.has(case) { return none }
-  if not is_near[network.source] or is_near[receiver] { return none }
-  links = crossing_links(network, case, is_near)
-  limits = network.lane_limits(parts)
-  lanes = links.sum(id => Int(limits[id]))
-  if lanes >= parts { return none }
-  prove every path: [LinkId] {
-    if leads_to(network, case, path, receiver) {
-      any link in path { links.has(link) }
-    }
-  } by {
-    path_crosses(network, case, is_near, path, receiver)
-  }
-
-  LaneShortage { receiver, case, links, lanes }
+  Bottleneck { receiver, case, links, total }
 }
 
 fn crossing_links(network: Network, case: Case, is_near: [Bool]) -> List<LinkId> {
@@ -204,31 +187,27 @@ fn crossing_links(network: Network, case: Case, is_near: [Bool]) -> List<LinkId>
 
 // The rest of this file is for the claims. None of it runs.
 
-// The map asks for this receiver and case, the links add up to less than the rate with any pilots,
-// and there's no way around them.
-pub spec fn is_real(network: Network, bottleneck: Bottleneck) -> Bool {
+// The links' capacities add up to the total, which is less than the rate with any pilots.
+pub spec fn lacks_capacity(network: Network, bottleneck: Bottleneck) -> Bool {
+  cuts_off(network, bottleneck)
+    and bottleneck.total == bottleneck.links.sum(id => Int(network.links.get(id)?.capacity else 0))
+    and not promises.fits(network, network.rate, bottleneck.total)
+}
+
+// The links' whole lanes add up to the total, which is less than the parts.
+pub spec fn lacks_lanes(network: Network, parts: Int, bottleneck: Bottleneck) -> Bool {
+  cuts_off(network, bottleneck)
+    and bottleneck.total == bottleneck.links.sum(id => whole_lanes(network, parts, id))
+    and bottleneck.total < parts
+}
+
+// The map asks for this receiver and case, and there's no way around the links.
+spec fn cuts_off(network: Network, bottleneck: Bottleneck) -> Bool {
   network.receivers.has(bottleneck.receiver)
     and network.cases.has(bottleneck.case)
-    and bottleneck.capacity
-      == bottleneck.links.sum(id => Int(network.links.get(id)?.capacity else 0))
-    and not promises.fits(network, network.rate, bottleneck.capacity)
     and every path: [LinkId] {
       if leads_to(network, bottleneck.case, path, bottleneck.receiver) {
         any link in path { bottleneck.links.has(link) }
-      }
-    }
-}
-
-// The map asks for this receiver and case, the links hold the whole lanes that it says, those are
-// fewer than the parts, and there's no way around them.
-pub spec fn is_real_shortage(network: Network, parts: Int, shortage: LaneShortage) -> Bool {
-  network.receivers.has(shortage.receiver)
-    and network.cases.has(shortage.case)
-    and shortage.lanes == shortage.links.sum(id => whole_lanes(network, parts, id))
-    and shortage.lanes < parts
-    and every path: [LinkId] {
-      if leads_to(network, shortage.case, path, shortage.receiver) {
-        any link in path { shortage.links.has(link) }
       }
     }
 }

@@ -12,7 +12,7 @@ test "a bottleneck is found exactly where a plain search finds one" (seed: u32, 
     }
   }
 
-  expect bottlenecks(network).map(found => (found.receiver, found.case, found.capacity)) == expected
+  expect bottlenecks(network).map(found => (found.receiver, found.case, found.total)) == expected
 }
 
 test "the named links cut the receiver off, and each is needed for that" (
@@ -22,7 +22,7 @@ test "the named links cut the receiver off, and each is needed for that" (
   network = samples.random_network_and_pilots(seed, has_loops)
   for found in bottlenecks(network) {
     expect_cut_off(network, found.receiver, found.case, found.links)
-    expect found.links.sum(link => Int(network.links[link].capacity)) == found.capacity
+    expect found.links.sum(link => Int(network.links[link].capacity)) == found.total
   }
 }
 
@@ -35,22 +35,24 @@ fn expect_cut_off(network: Network, receiver: SiteId, case: Case, links: [LinkId
   }
 }
 
-test "a split that isn't a bottleneck is rejected" {
+test "a split that isn't a bottleneck is rejected, by capacity or by lanes" {
   network = map_file.parse("source a\nrate 2\nreceiver c\nlink ab a -> b 2\nlink bc b -> c 1")
-  case = network.cases[0]
-  expect bottleneck_at(network, 2, case, [true, true, false])?.links == [1]
-  expect bottleneck_at(network, 2, case, [true, false, false]) is none
-  expect bottleneck_at(network, 2, case, [true, true, true]) is none
-  expect bottleneck_at(network, 2, case, [false, true, false]) is none
+  measure = each(by_capacity(network), by_lanes(network, 2))
+  short = Shortfall { receiver: 2, case: network.cases[0], is_near: [true, true, false] }
+  expect bottleneck_at(network, measure, short)?.links == [1]
+  for is_near in [[true, false, false], [true, true, true], [false, true, false]] {
+    expect bottleneck_at(network, measure, Shortfall { ..short, is_near }) is none
+  }
 
   // Nobody asked to survive the loss of ab.
-  expect bottleneck_at(network, 2, Case { failed: [0] }, [true, false, false]) is none
+  unlisted = Shortfall { ..short, case: Case { failed: [0] }, is_near: [true, false, false] }
+  expect bottleneck_at(network, measure, unlisted) is none
 }
 
 test "the largest capacities add up without overflow" {
   links = "link one a -> b 4294967294\nlink two a -> b 4294967295\nfail two"
   network = map_file.parse("source a\nrate 4294967295\nreceiver b\n{links}")
-  expect bottlenecks(network).map(found => found.capacity) == [4_294_967_294]
+  expect bottlenecks(network).map(found => found.total) == [4_294_967_294]
 }
 
 test "pilots can take the demand beyond the largest capacity" {
@@ -75,8 +77,8 @@ test "a shortage of lanes is found exactly where a plain search finds one" (
     }
   }
 
-  shortages = lane_shortages(network, parts)
-  expect shortages.map(found => (found.receiver, found.case, found.lanes)) == expected
+  shortages = lane_bottlenecks(network, parts)
+  expect shortages.map(found => (found.receiver, found.case, found.total)) == expected
   for found in shortages {
     expect_cut_off(network, found.receiver, found.case, found.links)
   }
@@ -92,17 +94,7 @@ test "a link that's too small for a lane isn't blamed if it's no way to the rece
     link b hub -> skye 4
     """)
 
-  expect lane_shortages(network, 2).map(found => (found.links, found.lanes)) == [([0, 2], 1)]
-}
-
-test "a split that has the lanes is rejected" {
-  network = map_file.parse("source a\nrate 2\nreceiver c\nlink ab a -> b 2\nlink bc b -> c 1")
-  case = network.cases[0]
-  expect shortage_at(network, 2, 2, case, [true, true, false])?.links == [1]
-  expect shortage_at(network, 2, 2, case, [true, false, false]) is none
-  expect shortage_at(network, 2, 2, case, [true, true, true]) is none
-  expect shortage_at(network, 2, 2, case, [false, true, false]) is none
-  expect shortage_at(network, 2, 2, Case { failed: [0] }, [true, false, false]) is none
+  expect lane_bottlenecks(network, 2).map(found => (found.links, found.total)) == [([0, 2], 1)]
 }
 
 // For a source that's joined to its receiver by links of these capacities.

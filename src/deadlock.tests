@@ -7,7 +7,7 @@ test "a loop is found only if the search finds no wiring, in those parts or fewe
   network = rings.random_uneven(seed)
   found = find(network, 8) else return
   for parts in [1, 2, 4, 8] {
-    if not capacity.lane_shortages(network, parts).is_empty() { continue }
+    if not capacity.lane_bottlenecks(network, parts).is_empty() { continue }
     expect routing.route_all(network, parts, max_retries: 50) fails Loop { .. }
   }
 

@@ -1,5 +1,5 @@
 // Takes a network to an accepted design, or to the reason why there's none.
-import ./capacity { Bottleneck, LaneShortage }
+import ./capacity { Bottleneck }
 import ./check
 import ./compaction
 import ./deadlock
@@ -18,7 +18,7 @@ pub data OverCapacity { bottlenecks: List<Bottleneck>, highest_rate: Amount?, pa
 pub data TooFine { max_parts: PartLimit, highest_rate: Amount? }
 
 // The capacity is there, but not in whole lanes for the number of parts that was asked for.
-pub data TooFewLanes { parts: PartCount, shortages: List<LaneShortage> }
+pub data TooFewLanes { parts: PartCount, bottlenecks: List<Bottleneck> }
 
 // These are in the order in which they're looked for. Only the first shows that no design exists in
 // any number of parts.
@@ -69,7 +69,7 @@ pub fn plan(
   claim if succeeds and listed_only { result.cases == network.cases }
   claim if fails Refusal.over_capacity(found) {
     found.bottlenecks.size > 0
-      and every bottleneck in found.bottlenecks { capacity.is_real(network, bottleneck) }
+      and every bottleneck in found.bottlenecks { capacity.lacks_capacity(network, bottleneck) }
   }
 
   claim (fails Refusal.over_capacity(_))
@@ -79,9 +79,11 @@ pub fn plan(
   claim if succeeds and fixed_parts is some(count) { result.parts == count }
   claim before search(_, _, parts, _) { fixed_parts is none or fixed_parts == parts }
   claim if fails Refusal.too_few_lanes(found) {
-    fixed_parts == found.parts and found.shortages.size > 0 and every shortage in found.shortages {
-      capacity.is_real_shortage(network, found.parts, shortage)
-    }
+    fixed_parts == found.parts
+      and found.bottlenecks.size > 0
+      and every bottleneck in found.bottlenecks {
+        capacity.lacks_lanes(network, found.parts, bottleneck)
+      }
   }
 
   claim if succeeds { promises.stays_within_capacity(network, result) }
@@ -119,8 +121,10 @@ fn refuse_over_capacity(network: Network, fixed_parts: PartCount?) {
 }
 
 fn refuse_too_few_lanes(network: Network, parts: PartCount) {
-  shortages = capacity.lane_shortages(network, parts)
-  if not shortages.is_empty() { fail Refusal.too_few_lanes(TooFewLanes { parts, shortages }) }
+  bottlenecks = capacity.lane_bottlenecks(network, parts)
+  if not bottlenecks.is_empty() {
+    fail Refusal.too_few_lanes(TooFewLanes { parts, bottlenecks })
+  }
 }
 
 fn cases_to_survive(network: Network, listed_only: Bool) -> List<Case> {

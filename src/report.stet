@@ -1,9 +1,9 @@
 // The text that the command prints.
 import unicode
-import ./capacity { Bottleneck, LaneShortage }
+import ./capacity { Bottleneck }
 import ./design { Decoder, Design, Term }
 import ./drill
-import ./network { LinkId, Network, PilotSpacing }
+import ./network { Network, PilotSpacing }
 import ./partial
 import ./pilots { Cut }
 import ./planner { Refusal }
@@ -174,7 +174,10 @@ pub fn refusal(network: Network, reason: Refusal) -> Text {
   match reason {
     :over_capacity(found) => {
       pilots = if network.pilots is none { "" } else { " with its pilots" }
-      var lines = found.bottlenecks.map(bottleneck => bottleneck_line(network, bottleneck))
+      var lines = found.bottlenecks.map(bottleneck => {
+        bottleneck_line(network, bottleneck, "at most {bottleneck.total}")
+      })
+
       if found.highest_rate is some(rate) {
         parts = found.parts.map(count => " in {count.with_noun("part", "parts")}")
         lines.push("Rate {rate} is the highest that fits{parts else ""}.")
@@ -184,7 +187,10 @@ pub fn refusal(network: Network, reason: Refusal) -> Text {
     }
     :too_few_lanes(found) => {
       parts = found.parts.with_noun("part", "parts")
-      lines = found.shortages.map(shortage => shortage_line(network, shortage))
+      lines = found.bottlenecks.map(bottleneck => {
+        bottleneck_line(network, bottleneck, bottleneck.total.with_noun("lane", "lanes"))
+      })
+
       "no design found: the capacity is there, but too few whole lanes fit for {parts}\n"
         + "  {lines.join("\n  ")}\n"
         + "  Another number of parts, or a lower rate, may help."
@@ -216,22 +222,14 @@ pub fn refusal(network: Network, reason: Refusal) -> Text {
   }
 }
 
-fn bottleneck_line(network: Network, bottleneck: Bottleneck) -> Text {
-  reason = if bottleneck.links.is_empty() {
+// `total` is the bottleneck's total in words, with its unit.
+fn bottleneck_line(network: Network, bottleneck: Bottleneck, total: Str) -> Text {
+  links = bottleneck.links.map(id => "{network.links[id].name} ({network.links[id].capacity})")
+  reason = if links.is_empty() {
     "no path leads to it"
   } else {
-    "at most {bottleneck.capacity}, through {with_capacities(network, bottleneck.links)}"
+    "{total}, through {links.join(", ")}"
   }
 
   "{network.sites[bottleneck.receiver]}, {network.case_name(bottleneck.case)}: {reason}"
-}
-
-fn shortage_line(network: Network, shortage: LaneShortage) -> Text {
-  lanes = shortage.lanes.with_noun("lane", "lanes")
-  reason = "{lanes}, through {with_capacities(network, shortage.links)}"
-  "{network.sites[shortage.receiver]}, {network.case_name(shortage.case)}: {reason}"
-}
-
-fn with_capacities(network: Network, links: [LinkId]) -> Text {
-  links.map(id => "{network.links[id].name} ({network.links[id].capacity})").join(", ")
 }
