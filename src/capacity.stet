@@ -87,7 +87,7 @@ pub fn fewest_parts(network: Network, max_parts: Size) -> Size? {
 
 // The highest rate, up to the network's own, that has no bottleneck. The first ones that are found
 // needn't include the narrowest, since a receiver that's always short has only one case listed.
-pub fn highest_carried_rate(network: Network) -> Amount? {
+pub fn offer_within_capacity(network: Network) -> Amount? {
   var slower = copy network
   while bottlenecks(slower).map(found => found.total).min() is some(least) {
     demand = slower.demand()
@@ -101,18 +101,18 @@ pub fn highest_carried_rate(network: Network) -> Amount? {
 // The highest rate that goes in at most `max_parts`. The network has to have the capacity for its
 // own rate, and need more parts for it. A lower rate never needs more. With pilots, even rate 1 can
 // need two parts, so there may be no such rate.
-pub fn highest_rate(network: Network, max_parts: Size) -> Amount? {
-  highest_lower_rate(network, slower => fewest_parts(slower, max_parts) is not none)
+pub fn offer_within_max_parts(network: Network, max_parts: Size) -> Amount? {
+  bisect_rates(network, slower => fewest_parts(slower, max_parts) is not none)
 }
 
 // The highest rate at which whole lanes are enough for exactly this many parts. They have to be too
 // few at the network's own rate. Lanes that are enough never add up to more than the capacity.
-pub fn highest_rate_in(network: Network, parts: Size) -> Amount? {
-  highest_lower_rate(network, slower => shortfalls(slower, by_lanes(slower, parts)).is_empty())
+pub fn offer_in_fixed_parts(network: Network, parts: Size) -> Amount? {
+  bisect_rates(network, slower => shortfalls(slower, by_lanes(slower, parts)).is_empty())
 }
 
 // The highest rate below the network's own that passes the test, which every lower one has to pass.
-fn highest_lower_rate(network: Network, passes: fn(Network) -> Bool) -> Amount? {
+fn bisect_rates(network: Network, passes: fn(Network) -> Bool) -> Amount? {
   var fits = 0, too_high = network.rate, slower = copy network
   while too_high - fits > 1 {
     slower.rate = (fits + too_high) / 2

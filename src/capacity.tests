@@ -131,11 +131,11 @@ test "the fewest parts are those that a plain search finds" (seed: u32, has_loop
   }
 }
 
-test "the rate that's offered is the highest that a plain search finds" (seed: u32) {
+test "the offer within a limit on the parts is the highest that a plain search finds" (seed: u32) {
   network = samples.within_capacity(samples.random_network_and_pilots(seed, true))
   for max_parts in 1..=3 {
     if fits_in(network, max_parts) { continue }
-    offered = highest_rate(network, max_parts) else 0
+    offered = offer_within_max_parts(network, max_parts) else 0
     for rate in max(offered, 1)..network.rate {
       expect fits_in(Network { ..network, rate }, max_parts) == (rate == offered)
     }
@@ -146,7 +146,7 @@ test "the rate that's offered is the highest that a plain search finds" (seed: u
 
 test "the highest rate that's carried is the one that a plain search finds" (seed: u32) {
   network = samples.random_network_and_pilots(seed, true)
-  offered = highest_carried_rate(network) else 0
+  offered = offer_within_capacity(network) else 0
   for rate in 1..=network.rate {
     expect samples.has_capacity(Network { ..network, rate }) == (rate <= offered)
   }
@@ -158,12 +158,13 @@ test "the highest rate in fixed parts is the one that a plain search finds" (see
   network = samples.random_network_and_pilots(seed, true)
   parts = each(1, 2, 3, 7, 256)
   if samples.has_lanes(network, parts) { return }
-  expect (highest_rate_in(network, parts) else 0) == samples.highest_rate_in(network, parts)
+  expect (offer_in_fixed_parts(network, parts) else 0)
+    == samples.plain_offer_in_fixed_parts(network, parts)
 }
 
 test "the highest rate in fixed parts is found among the largest amounts" {
   map = map_file.parse("source a\nrate 4294967295\nreceiver b\nlink one a -> b 4294967295")
-  expect highest_rate_in(Network { ..map, pilots: 1_000_000 }, 256) == 4_294_963_000
+  expect offer_in_fixed_parts(Network { ..map, pilots: 1_000_000 }, 256) == 4_294_963_000
 }
 
 fn fits_in(network: Network, max_parts: Size) -> Bool {

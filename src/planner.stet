@@ -12,10 +12,10 @@ import ./routing { Loop }
 
 // A rate is offered only with pilots, since it can otherwise be read off a bottleneck. If the
 // parts are fixed, it's the highest that fits in those.
-pub data OverCapacity { bottlenecks: List<Bottleneck>, highest_rate: Amount?, parts: PartCount? }
+pub data OverCapacity { bottlenecks: List<Bottleneck>, offer: Amount?, parts: PartCount? }
 
 // The links are so uneven, and so full, that the stream would have to go in too many parts.
-pub data TooFine { max_parts: PartLimit, highest_rate: Amount? }
+pub data TooFine { max_parts: PartLimit, offer: Amount? }
 
 // The capacity is there, but not in whole lanes for the number of parts that was asked for.
 pub data TooFewLanes { parts: PartCount, bottlenecks: List<Bottleneck> }
@@ -109,15 +109,15 @@ pub fn plan(
 fn refuse_over_capacity(network: Network, fixed_parts: PartCount?) {
   bottlenecks = capacity.bottlenecks(network)
   if bottlenecks.is_empty() { return }
-  highest_rate = if network.pilots is none {
+  offer = if network.pilots is none {
     none
   } else if fixed_parts is some(parts) {
-    capacity.highest_rate_in(network, parts)
+    capacity.offer_in_fixed_parts(network, parts)
   } else {
-    capacity.highest_carried_rate(network)
+    capacity.offer_within_capacity(network)
   }
 
-  fail Refusal.over_capacity(OverCapacity { bottlenecks, highest_rate, parts: fixed_parts })
+  fail Refusal.over_capacity(OverCapacity { bottlenecks, offer, parts: fixed_parts })
 }
 
 fn refuse_too_few_lanes(network: Network, parts: PartCount) {
@@ -141,8 +141,8 @@ fn cases_to_survive(network: Network, listed_only: Bool) -> List<Case> {
 fn parts_to_try(network: Network, max_parts: PartLimit, fixed_parts: PartCount?) -> List<Size> {
   if fixed_parts is some(parts) { return [parts] }
   var parts = capacity.fewest_parts(network, max_parts) else {
-    highest_rate = capacity.highest_rate(network, max_parts)
-    fail Refusal.too_fine(TooFine { max_parts, highest_rate })
+    offer = capacity.offer_within_max_parts(network, max_parts)
+    fail Refusal.too_fine(TooFine { max_parts, offer })
   }
 
   var tries = List<Size>()

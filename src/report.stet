@@ -178,7 +178,7 @@ pub fn refusal(network: Network, reason: Refusal) -> Text {
         bottleneck_line(network, bottleneck, "at most {bottleneck.total}")
       })
 
-      if found.highest_rate is some(rate) {
+      if found.offer is some(rate) {
         parts = found.parts.map(count => " in {count.with_noun("part", "parts")}")
         lines.push("Rate {rate} is the highest that fits{parts else ""}.")
       }
@@ -202,9 +202,9 @@ pub fn refusal(network: Network, reason: Refusal) -> Text {
     }
     :too_fine(found) => {
       limit = found.max_parts.with_noun("part", "parts")
-      offer = found.highest_rate.map(rate => "  Rate {rate} is the highest that doesn't.\n")
+      offer_line = found.offer.map(rate => "  Rate {rate} is the highest that doesn't.\n")
       "no design found: the capacity is there, but the stream would need more than {limit}\n"
-        + (offer else "")
+        + (offer_line else "")
         + "  --max-parts raises the limit, but the tables, the memory and the time grow steeply."
     }
     :looped(found) => {

@@ -179,7 +179,7 @@ pub fn has_lanes(network: Network, parts: Int) -> Bool {
 }
 
 // The highest rate up to the network's own that has the lanes, or else 0.
-pub fn highest_rate_in(network: Network, parts: Int) -> Int {
+pub fn plain_offer_in_fixed_parts(network: Network, parts: Int) -> Int {
   for rate in reverse 1..network.rate + 1 {
     if has_lanes(Network { ..network, rate }, parts) { return rate }
   }

@@ -174,7 +174,7 @@ test "a generated map goes in just the parts that are asked for, if it has the l
     if not samples.has_capacity(network) {
       usual = run_command("-{others}", input: text)
       var lines = usual.stderr.lines().filter(line => not line.starts_with("  Rate ")).join("\n")
-      rate = samples.highest_rate_in(network, parts)
+      rate = samples.plain_offer_in_fixed_parts(network, parts)
       if network.pilots is not none and rate > 0 {
         lines.add("\n  Rate {rate} is the highest that fits in {parts.with_noun("part", "parts")}.")
       }
