@@ -15,7 +15,10 @@ data Shortfall { receiver: SiteId, case: Case, is_near: List<Bool> }
 
 // Capacities are whole, so they fall short of the demand just when they do of it rounded up.
 fn by_capacity(network: Network) -> Measure {
-  Measure { sizes: network.links.map(link => u32(link.capacity)), needed: network.load(1, 1) }
+  Measure {
+    sizes: network.links.map(link => u32(link.capacity)),
+    needed: network.demand_rounded_up(),
+  }
 }
 
 fn by_lanes(network: Network, parts: Size) -> Measure {

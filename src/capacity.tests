@@ -123,7 +123,8 @@ test "the parts are counted for the demand as it is, unrounded" {
 
 test "the fewest parts are those that a plain search finds" (seed: u32, has_loops: Bool) {
   network = samples.within_capacity(samples.random_network_and_pilots(seed, has_loops))
-  parts = fewest_parts(network, network.load(1, 1)) else panic("a lane can be one unit or less")
+  parts =
+    fewest_parts(network, network.demand_rounded_up()) else panic("a lane can be one unit or less")
   for tried in 1..=parts {
     fits = samples.has_lanes(network, tried)
     expect fits == (tried == parts)

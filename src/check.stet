@@ -25,7 +25,7 @@ fn fits_capacity(network: Network, design: Design) -> Bool {
   demand = network.demand()
   for id, link in network.links {
     room = i128(link.capacity) * design.parts * demand.denominator
-    if i128(design.lanes_on(id)) * demand.numerator > room { return false }
+    if i128(design.lanes_used_on(id)) * demand.numerator > room { return false }
   }
 
   true

@@ -34,7 +34,7 @@ pub fn find(network: Network, parts: Size) -> Loop? {
 }
 
 fn Lanes.new(network: Network, parts: Size) -> Lanes {
-  counts = network.links.map(link => u32(min(network.lanes_on(link, parts), parts + 1)))
+  counts = network.links.map(link => u32(min(network.lane_limit(link, parts), parts + 1)))
   Lanes { network, parts, flows: network.flows(), counts }
 }
 

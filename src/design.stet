@@ -27,7 +27,7 @@ pub data Design {
 pub fn Decoder.table(self, case: Size) -> read Table { @tables[@table_for_case[case]] }
 
 // How many lanes the design puts on a link.
-pub fn Design.lanes_on(self, link: LinkId) -> Int { @rules.count(rule => rule.link == link) }
+pub fn Design.lanes_used_on(self, link: LinkId) -> Int { @rules.count(rule => rule.link == link) }
 
 // The most lanes that a round passes through, one after another. A lane has one hop more than the
 // most among the signals in its rule, and the stream's own parts have none.

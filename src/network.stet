@@ -35,6 +35,12 @@ pub fn Network.demand(self) -> Demand {
   Demand { numerator: @rate * (spacing + 1), denominator: spacing }
 }
 
+// The least whole capacity that carries the demand.
+pub fn Network.demand_rounded_up(self) -> Int {
+  demand = @demand()
+  demand.numerator.ceil_div(demand.denominator)
+}
+
 // The least whole capacity that holds this many lanes, if the stream is split into this many parts.
 pub fn Network.load(self, lanes: Size, parts: Size) -> Int {
   demand = @demand()
@@ -54,13 +60,13 @@ pub fn Network.flows(self) -> graph.Network {
 }
 
 // How many lanes fit on a link, if the stream is split into this many parts.
-pub fn Network.lanes_on(self, link: Link, parts: Size) -> i128 {
+pub fn Network.lane_limit(self, link: Link, parts: Size) -> i128 {
   demand = @demand()
   i128(link.capacity) * parts * demand.denominator / demand.numerator
 }
 
 pub fn Network.lane_limits(self, parts: Size) -> List<Size> {
-  @links.map(link => Size(@lanes_on(link, parts)))
+  @links.map(link => Size(@lane_limit(link, parts)))
 }
 
 // Whether whole lanes leave some of the link's capacity unused.

@@ -84,7 +84,7 @@ fn relay_table(network: Network, design: Design, names: [Text]) -> Text {
 
 // The load is rounded up to a whole unit.
 fn load_of(network: Network, design: Design, link: Size) -> Text {
-  load = network.load(design.lanes_on(link), design.parts)
+  load = network.load(design.lanes_used_on(link), design.parts)
   "{load}/{network.links[link].capacity}"
 }
 
