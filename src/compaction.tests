@@ -1,3 +1,4 @@
+import ./network { no_failure }
 import ./samples { terms }
 
 test "a lane that no receiver depends on is dropped" {
@@ -8,9 +9,9 @@ test "a lane that no receiver depends on is dropped" {
   ]
 
   solution = Solution { rules, tables: [[Table { rows: [terms([(9, 1)])] }]] }
-  expect compact(1, [Case { failed: [] }], [1, 2, 0], solution) == Design {
+  expect compact(1, [no_failure], [1, 2, 0], solution) == Design {
     parts: 1,
-    cases: [Case { failed: [] }],
+    cases: [no_failure],
     rules: [Rule { link: 2, terms: terms([(7, 0)]) }, Rule { link: 0, terms: terms([(1, 1)]) }],
     decoders: [Decoder { tables: [Table { rows: [terms([(9, 2)])] }], table_for_case: [0] }],
   }

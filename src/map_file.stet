@@ -6,7 +6,7 @@
 //   link NAME SITE -> SITE AMOUNT
 //   fail LINK...
 import unicode
-import ./network { Amount, Case, Link, LinkId, Network, SiteId }
+import ./network { Amount, Case, Link, LinkId, Network, SiteId, no_failure }
 import ./wording { Line, Word, statements }
 
 // `line` is none if the mistake is that a statement is missing.
@@ -157,7 +157,7 @@ fn Draft.finish(self) -> Network {
     receivers.push(site)
   }
 
-  var cases: List<Case> = [Case { failed: [] }]
+  var cases: List<Case> = [no_failure]
   for done, failure in @failures {
     invariant cases.size == done + 1 and cases[0].failed.size == 0
     invariant every at in 0..done { is_case_of(@failures[at], @links, cases[at + 1]) }

@@ -23,7 +23,7 @@ test "statements can come in any order, with comments, tabs, CR LF and a byte-or
     source: 0,
     rate: 4_294_967_295,
     receivers: [2, 1],
-    cases: [Case { failed: [] }, Case { failed: [1, 0] }],
+    cases: [no_failure, Case { failed: [1, 0] }],
   }
 }
 

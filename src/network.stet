@@ -16,13 +16,15 @@ pub data Link { name: Text, from: SiteId, to: SiteId, capacity: Amount }
 // The links that are down at the same time.
 pub data Case { failed: List<LinkId> }
 
+pub const no_failure = Case { failed: [] }
+
 pub data Network {
   sites: List<Text>,
   links: List<Link>,
   source: SiteId,
   rate: Amount,
   receivers: List<SiteId>,
-  cases: List<Case>,  // The one in which nothing has failed, and then the listed failures.
+  cases: List<Case>,  // First no_failure, and then the listed failures.
   pilots: PilotSpacing? = none,
 }
 

@@ -1,9 +1,9 @@
-import ./network { Network }
+import ./network { Network, no_failure }
 import ./samples
 import ./sketch { Sketch }
 
 fn added_to(listed: List<List<LinkId>>) -> List<List<LinkId>> {
-  cases = add_to([Case { failed: [] }] + listed.map(failed => Case { failed }))
+  cases = add_to([no_failure] + listed.map(failed => Case { failed }))
   expect cases[1..=listed.size].map(case => case.failed) == listed
   cases[listed.size + 1..].map(case => case.failed)
 }

@@ -2,7 +2,7 @@
 import ./check
 import ./design { Decoder, Design, Table }
 import ./linearity { unit }
-import ./network { Case, Network }
+import ./network { Case, Network, no_failure }
 import ./partial
 import ./promises { always_decodes, are_same_links, carried, decodes }
 
@@ -19,10 +19,9 @@ pub type Pilots = List<List<u8>>
 pub fn send(design: Design, cut: Cut, first: Round) -> Pilots {
   claim are_sent(design, cut, first, result)
 
-  intact = Case { failed: [] }
   List.filled_by(design.parts, part => {
     round = List.filled_by(design.parts, other => if other == part { u8(1) } else { 0 })
-    check.carry(design, if first + part < cut.at { intact } else { cut.case }, round)
+    check.carry(design, if first + part < cut.at { no_failure } else { cut.case }, round)
   })
 }
 
@@ -104,7 +103,7 @@ fn gives_back(table: Table, pilots: Pilots) -> Bool {
 // The rest of this file is for the claims. None of it runs.
 
 spec fn down_in(cut: Cut, round: Int) -> Case {
-  if round < cut.at { Case { failed: [] } } else { cut.case }
+  if round < cut.at { no_failure } else { cut.case }
 }
 
 // The table gives back whatever is sent, in each round from `from` up to `to`.
@@ -115,7 +114,7 @@ spec fn is_exact(design: Design, table: Table, cut: Cut, from: Int, to: Int) -> 
 // Each receiver has a table for the time before the cut, and one for the time after it.
 pub spec fn is_survived(design: Design, cut: Cut) -> Bool {
   every decoder in design.decoders {
-    has_table(design, decoder, Case { failed: [] }) and has_table(design, decoder, cut.case)
+    has_table(design, decoder, no_failure) and has_table(design, decoder, cut.case)
   }
 }
 
@@ -159,7 +158,7 @@ proof fn pilots_are_enough(
   claim is_exact(design, table, cut, first + design.parts, next)
 
   if first + design.parts < cut.at {
-    linearity.units_are_enough_for(design, table.rows, Case { failed: [] })
+    linearity.units_are_enough_for(design, table.rows, no_failure)
   }
 
   if cut.at < next { linearity.units_are_enough_for(design, table.rows, cut.case) }
@@ -194,10 +193,10 @@ pub proof fn cases_are_survived(network: Network, design: Design, cut: Cut, inde
 
   partial.same_links_restore(design, index, design.cases[index], cut.case)
   prove every decoder in design.decoders {
-    has_table(design, decoder, Case { failed: [] }) and has_table(design, decoder, cut.case)
+    has_table(design, decoder, no_failure) and has_table(design, decoder, cut.case)
   } by {
     // Case 0 has the table for the time before the cut, and the cut's own case has the other.
-    case_has_table(design, decoder, 0, Case { failed: [] })
+    case_has_table(design, decoder, 0, no_failure)
     case_has_table(design, decoder, index, cut.case)
   }
 }

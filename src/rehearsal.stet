@@ -2,7 +2,7 @@
 import ./design { Design }
 import ./drill
 import ./frames { Frames }
-import ./network { Case }
+import ./network { no_failure }
 import ./pilots { Cut }
 
 // How many frames a receiver kept, and the table that it used for the last, unless it dropped it.
@@ -63,7 +63,7 @@ fn receive(
   tables = pilots.tables_between(design, cut, frames.start(first), frames.start(end))
   (from, to) = (frames.bytes_before(frames.start(first)), frames.bytes_before(frames.start(end)))
   cut_from = frames.bytes_before(cut.at).clamp(from, to)
-  wrong_before = drill.push(design, Case { failed: [] }, tables, sample[from..cut_from])
+  wrong_before = drill.push(design, no_failure, tables, sample[from..cut_from])
   wrong_after = drill.push(design, cut.case, tables, sample[cut_from..to])
   if not wrong_before.is_empty() or not wrong_after.is_empty() {
     panic("a table that gave back the pilots didn't restore the sample")

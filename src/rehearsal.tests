@@ -6,8 +6,12 @@ import ./samples { triple_design }
 fn received(failed: List<Size>, at: Int) -> (Size, Size?) {
   var rng = random.new(0)
   frames = Frames { parts: 2, spacing: 2, size: 33 }
-  [reception] = run(triple_design(), frames, Cut { case: Case { failed }, at }, rng.bytes(33))[..]
-    else panic("there's one receiver")
+  [reception] = run(
+    triple_design(),
+    frames,
+    Cut { case: network.Case { failed }, at },
+    rng.bytes(33),
+  )[..] else panic("there's one receiver")
   (reception.kept, reception.last_table)
 }
 
