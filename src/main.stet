@@ -212,6 +212,10 @@ fn run(options: Options) {
 
 fn read_options() -> Options {
   options = cli.read<Options>("cablecut", reject_repeats: true)
+
+  // The library refuses a second use of an option that takes a value, but not of one that takes
+  // none. It could collect those uses in a List, but --help would then say that they can be
+  // repeated.
   if flag_uses("--listed-only") > 1 {
     fail cli.invalid("cablecut", "--listed-only was given twice")
   }
@@ -219,8 +223,8 @@ fn read_options() -> Options {
   options
 }
 
-// `reject_repeats` lets a flag through, and a List of its uses would have --help say that it can be
-// repeated. The links of --cut, and a file after --, may be spelled like the flag.
+// How often the command line has this option, which takes no value. A word that's only spelled like
+// it isn't counted: the word after --cut names links, and every word after -- names a file.
 fn flag_uses(flag: Str) -> Int {
   var count = 0, is_links = false
   for word in Env.args() {
